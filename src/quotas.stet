@@ -1,0 +1,86 @@
+// Quota tables, and the transfers that turn one table into the next.
+
+pub type Tons = Int where 0 <= it
+
+// A delegation's position in the treaty's list of delegations.
+pub type Seat = Size
+
+// How one fish stock is divided. There is a share for each seat.
+pub type Division { pub readonly limit: Tons, pub readonly shares: List<Tons> }
+  claim @shares.sum() == @limit
+
+// Returns none unless the shares add up to the limit.
+pub fn Division.of_shares(limit: Tons, shares: [Tons]) -> Division? {
+  claim (result is not none) == (shares.sum() == limit)
+  claim if result is some(division) { division.limit == limit and division.shares == shares }
+
+  // Counting down from the limit can't overflow, as adding up the shares could.
+  var unassigned = limit
+  for seat, share in shares {
+    invariant unassigned == limit - shares[..seat].sum()
+
+    if share > unassigned { return none }
+    unassigned -= share
+  }
+
+  if unassigned == 0 { Division { limit, shares: copy shares } } else { none }
+}
+
+// Divides a stock evenly. The earliest seats each get one of the tons that are left over.
+pub fn Division.even(limit: Tons, seats: Size) -> Division {
+  require seats > 0
+  claim result.limit == limit and result.shares.size == seats
+  claim every share in result.shares { limit / seats <= share <= limit / seats + 1 }
+
+  each_gets = limit / seats
+  left_over = limit % seats
+  var shares = List<Tons>()
+  for seat in 0..seats {
+    invariant shares.size == seat and shares.sum() == seat * each_gets + min(seat, left_over)
+
+    shares.push(if seat < left_over { each_gets + 1 } else { each_gets })
+  }
+
+  Division { limit, shares }
+}
+
+// `stock` is a position in the treaty's list of stocks.
+pub data Transfer { stock: Size, from: Seat, to: Seat, tons: Tons }
+
+// Returns false, and changes nothing, if a seat doesn't exist or the giver has too little.
+fn Division.transfer(edit self, from: Seat, to: Seat, tons: Tons) -> Bool {
+  claim @limit == old @limit and @shares.size == old @shares.size
+
+  if from >= @shares.size or to >= @shares.size or @shares[from] < tons { return false }
+  @shares[from] -= tons
+  @shares[to] += tons
+  true
+}
+
+// A quota table, with a division for each stock.
+pub data Quotas { stocks: List<Division> }
+
+pub fn Quotas.share(self, stock: Size, seat: Seat) -> Tons { @stocks[stock].shares[seat] }
+
+// Whether two tables divide the same limits among the same seats.
+pub spec fn has_same_limits(a: Quotas, b: Quotas) -> Bool {
+  a.stocks.size == b.stocks.size and every stock in 0..a.stocks.size {
+    a.stocks[stock].limit == b.stocks[stock].limit
+      and a.stocks[stock].shares.size == b.stocks[stock].shares.size
+  }
+}
+
+// Returns the table that results from the transfers, or none if one of them can't be made.
+pub fn Quotas.after(self, swap: [Transfer]) -> Quotas? {
+  claim if result is some(changed) { has_same_limits(changed, self) }
+
+  var changed = copy self
+  for transfer in swap {
+    invariant has_same_limits(changed, self)
+
+    edit division = changed.stocks.get(transfer.stock) else return none
+    if not division.transfer(transfer.from, transfer.to, transfer.tons) { return none }
+  }
+
+  changed
+}
