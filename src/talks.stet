@@ -1,0 +1,82 @@
+// The state of the talks: the table in force, and the draft that is being voted on. This is the
+// only place where a draft can be adopted, so the search that proposes swaps needs no proof.
+import ./ballot { Ballot, Heard, Hearing, Reply }
+import ./quotas { Quotas, Seat, Transfer, has_same_limits }
+
+pub data Draft { quotas: Quotas, ballot: Ballot }
+
+pub type Talks {
+  pub readonly seats: Size,
+  pub readonly opening: Quotas,
+  // How many drafts have been proposed. They are numbered from 1.
+  pub readonly drafts: Size = 0,
+  pub readonly open: Draft? = none,
+  pub readonly last_adopted: Draft? = none,
+}
+  claim if @open is some(draft) {
+    has_same_limits(draft.quotas, @opening)
+      and draft.ballot.answers.size == @seats
+      and draft.ballot.draft == @drafts
+  }
+  // Whenever the talks end, every seat has consented to the draft that they end with.
+  claim if @last_adopted is some(draft) {
+    has_same_limits(draft.quotas, @opening)
+      and draft.ballot.answers.size == @seats
+      and draft.ballot.has_consent()
+  }
+  // No two drafts have the same number.
+  claim every method { @drafts >= old @drafts }
+
+pub fn Talks.new(opening: Quotas, seats: Size) -> Talks {
+  claim result.opening == opening and result.seats == seats and result.last_adopted is none
+
+  Talks { seats, opening }
+}
+
+// The table in force.
+pub fn Talks.agreement(self) -> read Quotas {
+  claim has_same_limits(result, @opening)
+  claim result == if @last_adopted is some(draft) { draft.quotas } else { @opening }
+
+  if @last_adopted is some(draft) { draft.quotas } else { @opening }
+}
+
+// Opens the vote on the table that this swap gives, and returns that draft.
+pub fn Talks.propose(edit self, swap: [Transfer]) -> Draft {
+  require @open is none
+  claim @drafts == old @drafts + 1 and identical(@last_adopted, old @last_adopted)
+  claim @open is some(draft) and identical(draft, result) and draft.ballot.heard.is_empty()
+
+  proposed = @agreement().after(swap) else panic("a swap only moves tons that its givers hold")
+  @drafts += 1
+  draft = Draft { quotas: proposed, ballot: Ballot.new(@drafts, @seats) }
+  @open = draft
+  draft
+}
+
+pub fn Talks.hear(edit self, seat: Seat, reply: Reply) -> Hearing {
+  require seat < @seats
+  claim identical(@last_adopted, old @last_adopted) and @drafts == old @drafts
+  claim if old @open is some(earlier) {
+    @open is some(draft)
+      and draft.quotas == earlier.quotas
+      and draft.ballot.heard == earlier.ballot.heard + [Heard { seat, reply }]
+  }
+
+  if edit @open is some(draft) { return draft.ballot.hear(seat, reply) }
+  if reply.draft <= @drafts { :late } else { :premature }
+}
+
+pub fn Talks.is_waiting(self) -> Bool { @open is some(draft) and not draft.ballot.is_complete() }
+
+// Closes the vote, adopts the draft if it was carried, and returns its ballot.
+pub fn Talks.close_vote(edit self) -> Ballot {
+  require @open is not none
+  claim @open is none and @drafts == old @drafts
+  claim old @open is some(draft) and identical(result, draft.ballot)
+  claim identical(@last_adopted, if result.is_carried() { old @open } else { old @last_adopted })
+
+  draft = @open.take() else panic("a vote is open")
+  if draft.ballot.is_carried() { @last_adopted = draft }
+  draft.ballot
+}

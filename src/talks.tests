@@ -1,0 +1,36 @@
+import ./ballot { Answer }
+import ./quotas { Division }
+
+fn two_seats() -> Talks { Talks.new(Quotas { stocks: [Division.even(100, 2)] }, 2) }
+
+const one_ton = [Transfer { stock: 0, from: 0, to: 1, tons: 1 }]
+
+test "each draft builds on the last one that was adopted" {
+  var talks = two_seats()
+  for answer in [Answer.same, Answer.worse, Answer.better, Answer.worse] {
+    draft = talks.propose(one_ton).ballot.draft
+    _ = talks.hear(0, Reply { draft, answer })
+    expect talks.is_waiting()
+    _ = talks.hear(1, Reply { draft, answer: :better })
+    expect not talks.is_waiting()
+    _ = talks.close_vote()
+  }
+
+  expect talks.agreement().stocks[0].shares == [48, 52]
+  expect talks.last_adopted?.ballot.draft == 3
+}
+
+test "consent that comes after the vote counts for neither that draft nor the next" {
+  var talks = two_seats()
+  _ = talks.propose(one_ton)
+  _ = talks.hear(1, Reply { draft: 1, answer: :better })
+  _ = talks.close_vote()
+  expect talks.hear(0, Reply { draft: 1, answer: :better }) == :late
+  expect talks.hear(0, Reply { draft: 2, answer: :better }) == :premature
+
+  _ = talks.propose(one_ton)
+  expect talks.hear(0, Reply { draft: 1, answer: :better }) == :late
+  _ = talks.hear(1, Reply { draft: 2, answer: :better })
+  _ = talks.close_vote()
+  expect talks.last_adopted is none and talks.agreement() == talks.opening
+}
