@@ -1,0 +1,112 @@
+// Works out the tons in a swap, from the rates that its traders have refused so far.
+//
+// A trader's *rate* is the tons that it gets for each ton that it gives. Around a ring of traders
+// the rates multiply to 1. So a deal can exist only while the rates that they have refused multiply
+// to less than 1, and each new offer shares that room evenly. With two traders, this is bisection.
+import ./ballot { Answer }
+import ./quotas { Quotas, Seat, Tons, Transfer }
+
+// Haggling stops once there is less than 1% of room between what the traders have refused.
+const least_room = 1.01
+
+// Rounding to whole tons can spoil a small swap, so this many sizes are tried, largest first.
+const sizes_to_try = 32
+
+// One trader's part in a ring. It gives a stock to the next trader, and gets one from the previous.
+pub data Trade { seat: Seat, gives: Size, gets: Size }
+
+pub type Ring = List<Trade>
+
+pub type Market {
+  // The most tons of each stock that one swap may move.
+  lots: List<Tons>,
+  // The best rate at which each trade is known not to be wanted.
+  refused: Map<Trade, F64> = Map(),
+}
+
+pub fn Market.new(lots: [Tons]) -> Market { Market { lots: copy lots } }
+
+// The most that a seat can give of a stock in one swap.
+pub fn Market.supply(self, table: Quotas, stock: Size, seat: Seat) -> Tons {
+  min(@lots[stock], table.share(stock, seat))
+}
+
+// The rate that an offer to this trader has to beat. It's infinite if it has nothing to give.
+pub fn Market.rate_to_beat(self, table: Quotas, trade: Trade) -> F64 {
+  supply = @supply(table, trade.gives, trade.seat)
+  if supply == 0 { return F64.infinity() }
+
+  // No swap in whole tons pays as little as half a ton for the whole supply.
+  max(0.5 / F64(supply), @refused.get(trade) else 0.0)
+}
+
+// Whether a deal may exist among traders whose rates to beat multiply to this.
+pub fn has_room(product: F64) -> Bool { product * least_room < 1.0 }
+
+// Returns the largest swap that beats every trader's rate by about the same factor, if there is
+// one.
+pub fn Market.offer(self, table: Quotas, ring: Ring) -> List<Transfer>? {
+  to_beat = ring.map(trade => @rate_to_beat(table, trade))
+  var product = 1.0
+  for rate in to_beat { product *= rate }
+  if not has_room(product) { return none }
+
+  // How much each trader gives, relative to the others.
+  markup = product.pow(-1.0 / F64(ring.size))
+  var weights: List<F64> = [1.0]
+  for at in 1..ring.size { weights.push(weights[at - 1] / (to_beat[at] * markup)) }
+
+  supplies = ring.map(trade => @supply(table, trade.gives, trade.seat))
+  var scale = F64.infinity(), least_weight = F64.infinity()
+  for at, weight in weights {
+    scale = min(scale, F64(supplies[at]) / weight)
+    least_weight = min(least_weight, weight)
+  }
+
+  // Rounding hurts the smallest transfer most, so that one is exact and the rest follow from it.
+  largest = (least_weight * scale).round().to_int_clamped(1, Int.max_value())
+  for size in reverse max(1, largest - sizes_to_try + 1)..=largest {
+    swap = List.filled_by(ring.size, at => Transfer {
+      stock: ring[at].gives,
+      from: ring[at].seat,
+      to: ring[(at + 1) % ring.size].seat,
+      tons: (F64(size) * weights[at] / least_weight).round().to_int_clamped(1, supplies[at]),
+    })
+
+    if beats_every_rate(swap, to_beat) { return swap }
+  }
+
+  none
+}
+
+fn beats_every_rate(swap: [Transfer], to_beat: [F64]) -> Bool {
+  for at, rate in to_beat {
+    if rate_in(swap, at) <= rate { return false }
+  }
+
+  true
+}
+
+fn rate_in(swap: [Transfer], at: Size) -> F64 {
+  F64(swap[(at + swap.size - 1) % swap.size].tons) / F64(swap[at].tons)
+}
+
+// Learns from each seat's answer to the swap that `offer` gave for this ring.
+pub fn Market.learn(edit self, ring: Ring, swap: [Transfer], answers: [Answer?]) {
+  for at, trade in ring {
+    match answers[trade.seat] {
+      some(:worse) => @rule_out(trade, rate_in(swap, at))
+      // Whoever gains by a trade would lose by undoing it.
+      some(:better) => {
+        undoing = Trade { ..trade, gives: trade.gets, gets: trade.gives }
+        @rule_out(undoing, 1.0 / rate_in(swap, at))
+      }
+      some(:same) | none => {}
+    }
+  }
+}
+
+fn Market.rule_out(edit self, trade: Trade, rate: F64) {
+  edit best = @refused.get_or_insert(trade, rate)
+  best = max(best, rate)
+}
