@@ -1,0 +1,111 @@
+import ./ballot { Answer, Reply }
+import ./quotas { Division }
+import ./talks { Talks }
+
+data Outcome { table: Quotas, drafts: Int }
+
+// Runs the search to its end, among delegations that each want a higher score.
+fn negotiate(opening: Quotas, seed: u64, score: fn(Quotas, Seat) -> F64) -> Outcome {
+  seats = opening.stocks[0].shares.size
+  var state = Talks.new(opening, seats), search = Search.new(opening, seats, seed)
+  while search.next(state.agreement()) is some(swap) {
+    draft = state.propose(swap)
+    for seat in 0..seats {
+      gain = score(draft.quotas, seat) - score(state.agreement(), seat)
+      answer: Answer = if gain > 0.0 { :better } else if gain < 0.0 { :worse } else { :same }
+      _ = state.hear(seat, Reply { draft: draft.ballot.draft, answer })
+    }
+
+    search.learn(swap, state.close_vote())
+  }
+
+  Outcome { table: state.agreement(), drafts: state.drafts }
+}
+
+fn even_table(limits: [Tons], seats: Size) -> Quotas {
+  Quotas { stocks: limits.map(limit => Division.even(limit, seats)) }
+}
+
+fn Quotas.rows(self) -> List<List<Tons>> { @stocks.map(division => division.shares) }
+
+// What a seat's shares are worth, if each ton of a stock has the same price.
+fn worth(table: Quotas, seat: Seat, prices: [Int]) -> F64 {
+  var total = 0
+  for stock, price in prices { total += price * table.share(stock, seat) }
+  F64(total)
+}
+
+test "two delegations each end up with the stock that they prefer" (seed: u64) {
+  prices: List<List<Int>> = [[3, 1], [1, 3]]
+  outcome = negotiate(even_table([1000, 1000], 2), seed, (table, seat) => {
+    worth(table, seat, prices[seat])
+  })
+
+  expect outcome.table.rows() == [[1000, 0], [0, 1000]]
+}
+
+test "delegations with the same prices have nothing to gain" {
+  opening = even_table([900, 50_000, 12], 3)
+  outcome = negotiate(opening, 1, (table, seat) => worth(table, seat, [7, 2, 90]))
+  expect outcome.table == opening and outcome.drafts < 1000
+}
+
+test "a small swap is found when every large one is refused" {
+  // Each wants 10 more tons of its own stock, and values any more at nothing.
+  outcome = negotiate(even_table([100_000, 100_000], 2), 1, (table, seat) => {
+    F64(3 * min(table.share(seat, seat), 50_010) + table.share(1 - seat, seat))
+  })
+
+  expect outcome.table.share(0, 0) >= 50_010 and outcome.table.share(1, 1) >= 50_010
+}
+
+test "a delegation that is only watching can block a swap, and the search moves on" {
+  prices: List<List<Int>> = [[3, 1, 1], [1, 3, 3]]
+  outcome = negotiate(even_table([300, 300, 300], 3), 1, (table, seat) => {
+    // The third objects to any change in its own shares, or in seat 1's share of stock 1.
+    if seat < 2 { return worth(table, seat, prices[seat]) }
+    is_content = table.share(1, 1) == 100 and table.rows().all(shares => shares[2] == 100)
+    if is_content { 1.0 } else { 0.0 }
+  })
+
+  expect outcome.table.rows()[..2] == [[200, 0, 100], [100, 100, 100]]
+
+  // Any price of over a third of a ton suits both traders.
+  expect outcome.table.share(2, 1) > 133 and outcome.table.share(2, 2) == 100
+}
+
+test "the smallest and largest stocks are handled" {
+  limit = each(0, 1, 2, Int.max_value())
+  outcome = negotiate(even_table([limit, limit], 2), 1, (table, seat) => {
+    2.0 * F64(table.share(seat, seat)) + F64(table.share(1 - seat, seat))
+  })
+
+  expect outcome.table.share(0, 0) >= limit - limit / 100
+}
+
+type Price = Int where 1 <= it <= 100
+
+test "nobody loses, and no good swap between two delegations is left" (
+  prices: [[Price; 3]; 3],
+  seed: u64,
+) {
+  opening = even_table([30_000, 60_000, 9_000], 3)
+  score = prices.map(row => row.map(price => Int(price)))
+  table = negotiate(opening, seed, (draft, seat) => worth(draft, seat, score[seat])).table
+  for seat in 0..3 {
+    expect worth(table, seat, score[seat]) >= worth(opening, seat, score[seat])
+  }
+
+  for a in 0..3 {
+    for b in 0..3 {
+      for sold in 0..3 {
+        for paid in 0..3 {
+          // With a thousand tons each, whole tons are fine enough to meet any price.
+          can_trade = table.share(sold, a) >= 1000 and table.share(paid, b) >= 1000
+          gap = F64(score[b][sold] * score[a][paid]) / F64(score[b][paid] * score[a][sold])
+          expect not (can_trade and gap > 1.03)
+        }
+      }
+    }
+  }
+}
