@@ -1,8 +1,9 @@
 // Chooses the next swap to propose, from the answers to the earlier ones.
 //
-// The search works in passes. A pass haggles over each possible swap in a shuffled order, up to one
-// size of lot. The lots shrink from pass to pass, down to a single ton, and then start again from
-// the whole stock. The search is over when it has been through every size with nothing adopted.
+// The search works in passes. A pass haggles over swaps between two delegations and then among
+// three, in a shuffled order and up to one size of lot. The lots shrink from pass to pass, down to
+// a single ton, and then start again from the whole stock. The search is over when it has been
+// through every size with nothing adopted.
 import random
 import ./ballot { Ballot }
 import ./haggling { Market, Ring, Trade, has_room }
@@ -10,6 +11,9 @@ import ./quotas { Quotas, Seat, Tons, Transfer }
 
 // The stocks that change hands in a swap, in order around its ring.
 type Route = List<Size>
+
+// The stages of a pass, in order. What a stage learns rules out most of the next one's swaps.
+type Stage = pairs | triangles
 
 pub type Search {
   seats: Size,
@@ -20,7 +24,9 @@ pub type Search {
   // The last pass in which a draft was adopted, or 0.
   last_fruitful_pass: Size = 0,
   market: Market = Market.new([]),
-  // What is left of this pass: the routes, and the rings for the route in hand. Last comes first.
+  // What is left of this pass: its stages, the routes of this stage, and the rings along this
+  // route. Each list is worked from its end.
+  stages: List<Stage> = [],
   routes: List<Route> = [],
   rings: List<Ring> = [],
 }
@@ -49,8 +55,11 @@ pub fn Search.next(edit self, table: Quotas) -> List<Transfer>? {
     } else if @routes.pop() is some(route) {
       @rings = @open_rings(table, route)
       @rng.shuffle(edit @rings)
+    } else if @stages.pop() is some(stage) {
+      @routes = routes_of(stage, table.stocks.size)
+      @rng.shuffle(edit @routes)
     } else if @passes - @last_fruitful_pass < @lot_sizes.size {
-      @begin_pass(table.stocks.size)
+      @begin_pass()
     } else {
       return none
     }
@@ -71,28 +80,50 @@ pub fn Search.learn(edit self, swap: [Transfer], vote: Ballot) {
 
 // A delegation's rates change with its shares and with the size of a swap, so each pass forgets
 // them.
-fn Search.begin_pass(edit self, stocks: Size) {
+fn Search.begin_pass(edit self) {
   @market = Market.new(@lot_sizes[@passes % @lot_sizes.size])
   @passes += 1
+  @stages = Stage.all.reversed()
+}
+
+// A ring is the same wherever it starts, so each route starts with its lowest stock.
+fn routes_of(stage: Stage, stocks: Size) -> List<Route> {
+  var routes = List<Route>()
   for first in 0..stocks {
-    for second in first + 1..stocks { @routes.push([first, second]) }
+    for second in first + 1..stocks {
+      match stage {
+        :pairs => routes.push([first, second])
+        :triangles => for third in first + 1..stocks {
+          if third != second { routes.push([first, second, third]) }
+        }
+      }
+    }
   }
 
-  @rng.shuffle(edit @routes)
+  routes
 }
 
 // Returns the rings of traders that might still agree on a swap along this route.
 fn Search.open_rings(self, table: Quotas, route: Route) -> List<Ring> {
-  // Each partial ring is kept with the product of its rates to beat.
+  // For each place in the ring, every seat that could take it, and that seat's rate to beat.
+  candidates = List.filled_by(route.size, at => List.filled_by(@seats, seat => {
+    trade = Trade { seat, gives: route[at], gets: route[(at + route.size - 1) % route.size] }
+    (trade, @market.rate_to_beat(table, trade))
+  }))
+
   var partial: List<(Ring, F64)> = [([], 1.0)]
-  for at, gives in route {
-    gets = route[(at + route.size - 1) % route.size]
+  for at, place in candidates {
+    // A partial ring is dropped as soon as even the keenest traders couldn't complete it.
+    var best_rest = 1.0
+    for later in candidates[at + 1..] {
+      best_rest *= later.map(((_, rate)) => rate).min() else panic("there are seats")
+    }
+
     var longer = List<(Ring, F64)>()
-    for seat in 0..@seats {
-      trade = Trade { seat, gives, gets }
-      rate = @market.rate_to_beat(table, trade)
-      for (ring, product) in partial {
-        if not ring.any(other => other.seat == seat) {
+    for (ring, product) in partial {
+      for (trade, rate) in place {
+        if has_room(product * rate * best_rest)
+            and not ring.any(other => other.seat == trade.seat) {
           longer.push((ring + [trade], product * rate))
         }
       }
@@ -101,5 +132,5 @@ fn Search.open_rings(self, table: Quotas, route: Route) -> List<Ring> {
     partial = longer
   }
 
-  partial.filter_map(((ring, product)) => if has_room(product) { ring } else { none })
+  partial.map(((ring, _)) => ring)
 }

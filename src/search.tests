@@ -74,6 +74,20 @@ test "a delegation that is only watching can block a swap, and the search moves 
   expect outcome.table.share(2, 1) > 133 and outcome.table.share(2, 2) == 100
 }
 
+test "three delegations trade in a ring when no two of them can" (seed: u64) {
+  // Each holds one stock, wants the next seat's, and has no use for the third.
+  opening = Quotas {
+    stocks: List.filled_by(3, stock => {
+      Division.of_shares(60, List.filled_by(3, seat => if seat == stock { 60 } else { 0 }))
+        else panic("one seat holds it all")
+    }),
+  }
+
+  prices: List<List<Int>> = [[2, 3, 0], [0, 2, 3], [3, 0, 2]]
+  outcome = negotiate(opening, seed, (table, seat) => worth(table, seat, prices[seat]))
+  expect outcome.table.rows() == [[0, 0, 60], [60, 0, 0], [0, 60, 0]]
+}
+
 test "the smallest and largest stocks are handled" {
   limit = each(0, 1, 2, Int.max_value())
   outcome = negotiate(even_table([limit, limit], 2), 1, (table, seat) => {
