@@ -22,6 +22,8 @@ pub type Market {
   lots: List<Tons>,
   // The best rate at which each trade is known not to be wanted.
   refused: Map<Trade, F64> = Map(),
+  // Each seat and stock for which the seat has refused to part with that stock.
+  valued: Set<(Seat, Size)> = Set(),
 }
 
 pub fn Market.new(lots: [Tons]) -> Market { Market { lots: copy lots } }
@@ -95,7 +97,10 @@ fn rate_in(swap: [Transfer], at: Size) -> F64 {
 pub fn Market.learn(edit self, ring: Ring, swap: [Transfer], answers: [Answer?]) {
   for at, trade in ring {
     match answers[trade.seat] {
-      some(:worse) => @rule_out(trade, rate_in(swap, at))
+      some(:worse) => {
+        @rule_out(trade, rate_in(swap, at))
+        @valued.add((trade.seat, trade.gives))
+      }
       // Whoever gains by a trade would lose by undoing it.
       some(:better) => {
         undoing = Trade { ..trade, gives: trade.gets, gets: trade.gives }
@@ -109,4 +114,18 @@ pub fn Market.learn(edit self, ring: Ring, swap: [Transfer], answers: [Answer?])
 fn Market.rule_out(edit self, trade: Trade, rate: F64) {
   edit best = @refused.get_or_insert(trade, rate)
   best = max(best, rate)
+}
+
+// A transfer with nothing in return, for tons that their holder can't use.
+pub data Gift { stock: Size, from: Seat, to: Seat }
+
+// Returns none if the giver has nothing to give, or has already refused to part with this stock.
+pub fn Market.offer_gift(self, table: Quotas, gift: Gift) -> List<Transfer>? {
+  tons = @supply(table, gift.stock, gift.from)
+  if tons == 0 or @valued.has((gift.from, gift.stock)) { return none }
+  [Transfer { stock: gift.stock, from: gift.from, to: gift.to, tons }]
+}
+
+pub fn Market.learn_from_gift(edit self, gift: Gift, answers: [Answer?]) {
+  if answers[gift.from] == :worse { @valued.add((gift.from, gift.stock)) }
 }

@@ -1,19 +1,22 @@
 // Chooses the next swap to propose, from the answers to the earlier ones.
 //
-// The search works in passes. A pass haggles over swaps between two delegations and then among
-// three, in a shuffled order and up to one size of lot. The lots shrink from pass to pass, down to
-// a single ton, and then start again from the whole stock. The search is over when it has been
-// through every size with nothing adopted.
+// The search works in passes. A pass tries swaps between two delegations, then among three, and
+// then gifts, each in a shuffled order and up to one size of lot. The lots shrink from pass to
+// pass, down to a single ton, and then start again from the whole stock. The search is over when it
+// has been through every size with nothing adopted.
 import random
 import ./ballot { Ballot }
-import ./haggling { Market, Ring, Trade, has_room }
+import ./haggling { Gift, Market, Ring, Trade, has_room }
 import ./quotas { Quotas, Seat, Tons, Transfer }
 
 // The stocks that change hands in a swap, in order around its ring.
 type Route = List<Size>
 
 // The stages of a pass, in order. What a stage learns rules out most of the next one's swaps.
-type Stage = pairs | triangles
+type Stage = pairs | triangles | gifts
+
+// Who might trade what. The market works out the tons.
+type Lead = ring(Ring) | gift(Gift)
 
 pub type Search {
   seats: Size,
@@ -24,11 +27,11 @@ pub type Search {
   // The last pass in which a draft was adopted, or 0.
   last_fruitful_pass: Size = 0,
   market: Market = Market.new([]),
-  // What is left of this pass: its stages, the routes of this stage, and the rings along this
+  // What is left of this pass: its stages, the routes of this stage, and the leads along this
   // route. Each list is worked from its end.
   stages: List<Stage> = [],
   routes: List<Route> = [],
-  rings: List<Ring> = [],
+  leads: List<Lead> = [],
 }
 
 pub fn Search.new(opening: Quotas, seats: Size, seed: u64) -> Search {
@@ -49,12 +52,17 @@ fn smaller_lot(lot: Tons) -> Tons {
 // Returns the swap to propose next, or none if there's nothing left to try.
 pub fn Search.next(edit self, table: Quotas) -> List<Transfer>? {
   loop {
-    if @rings.last() is some(ring) {
-      if @market.offer(table, ring) is some(swap) { return swap }
-      _ = @rings.pop()
+    if @leads.last() is some(lead) {
+      offer = match lead {
+        :ring(ring) => @market.offer(table, ring)
+        :gift(gift) => @market.offer_gift(table, gift)
+      }
+
+      if offer is some(swap) { return swap }
+      _ = @leads.pop()
     } else if @routes.pop() is some(route) {
-      @rings = @open_rings(table, route)
-      @rng.shuffle(edit @rings)
+      @leads = @leads_along(table, route)
+      @rng.shuffle(edit @leads)
     } else if @stages.pop() is some(stage) {
       @routes = routes_of(stage, table.stocks.size)
       @rng.shuffle(edit @routes)
@@ -68,13 +76,23 @@ pub fn Search.next(edit self, table: Quotas) -> List<Transfer>? {
 
 // Takes the vote on the swap that `next` returned last.
 pub fn Search.learn(edit self, swap: [Transfer], vote: Ballot) {
-  ring = @rings.last() else panic("a swap has been proposed")
-  @market.learn(ring, swap, vote.answers)
+  lead = @leads.last() else panic("a swap has been proposed")
+  is_price_disputed = match lead {
+    :ring(ring) => {
+      @market.learn(ring, swap, vote.answers)
+      ring.any(trade => vote.answers[trade.seat] == :worse)
+    }
+    :gift(gift) => {
+      @market.learn_from_gift(gift, vote.answers)
+      false
+    }
+  }
+
+  // A lead is followed for as long as it succeeds, or there's a price to haggle over.
   if vote.is_carried() {
     @last_fruitful_pass = @passes
-  } else if not ring.any(trade => vote.answers[trade.seat] == :worse) {
-    // No trader objected to the price, so there's nothing to haggle over.
-    _ = @rings.pop()
+  } else if not is_price_disputed {
+    _ = @leads.pop()
   }
 }
 
@@ -90,10 +108,11 @@ fn Search.begin_pass(edit self) {
 fn routes_of(stage: Stage, stocks: Size) -> List<Route> {
   var routes = List<Route>()
   for first in 0..stocks {
-    for second in first + 1..stocks {
-      match stage {
-        :pairs => routes.push([first, second])
-        :triangles => for third in first + 1..stocks {
+    match stage {
+      :gifts => routes.push([first])
+      :pairs => for second in first + 1..stocks { routes.push([first, second]) }
+      :triangles => for second in first + 1..stocks {
+        for third in first + 1..stocks {
           if third != second { routes.push([first, second, third]) }
         }
       }
@@ -101,6 +120,18 @@ fn routes_of(stage: Stage, stocks: Size) -> List<Route> {
   }
 
   routes
+}
+
+fn Search.leads_along(self, table: Quotas, route: Route) -> List<Lead> {
+  [stock] = route else return @open_rings(table, route).map(ring => Lead.ring(ring))
+  var gifts = List<Lead>()
+  for from in 0..@seats {
+    for to in 0..@seats {
+      if from != to { gifts.push(:gift(Gift { stock, from, to })) }
+    }
+  }
+
+  gifts
 }
 
 // Returns the rings of traders that might still agree on a swap along this route.

@@ -88,6 +88,15 @@ test "three delegations trade in a ring when no two of them can" (seed: u64) {
   expect outcome.table.rows() == [[0, 0, 60], [60, 0, 0], [0, 60, 0]]
 }
 
+test "tons that a fleet can't catch go to one that can" (seed: u64) {
+  capacities = [123, 2000, 300]
+  outcome = negotiate(even_table([900], 3), seed, (table, seat) => {
+    F64(min(table.share(0, seat), capacities[seat]))
+  })
+
+  expect outcome.table.rows() == [[123, 477, 300]]
+}
+
 test "the smallest and largest stocks are handled" {
   limit = each(0, 1, 2, Int.max_value())
   outcome = negotiate(even_table([limit, limit], 2), 1, (table, seat) => {
