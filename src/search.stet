@@ -32,6 +32,8 @@ pub type Search {
   stages: List<Stage> = [],
   routes: List<Route> = [],
   leads: List<Lead> = [],
+  // Whether the swap in hand is being proposed for the second time.
+  is_retrying: Bool = false,
 }
 
 pub fn Search.new(opening: Quotas, seats: Size, seed: u64) -> Search {
@@ -76,6 +78,10 @@ pub fn Search.next(edit self, table: Quotas) -> List<Transfer>? {
 
 // Takes the vote on the swap that `next` returned last.
 pub fn Search.learn(edit self, swap: [Transfer], vote: Ballot) {
+  // A swap that met with silence gets one more chance, so that a hiccup doesn't cost a deal.
+  @is_retrying = not vote.is_complete() and not @is_retrying
+  if @is_retrying { return }
+
   lead = @leads.last() else panic("a swap has been proposed")
   is_price_disputed = match lead {
     :ring(ring) => {

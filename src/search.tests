@@ -106,6 +106,43 @@ test "the smallest and largest stocks are handled" {
   expect outcome.table.share(0, 0) >= limit - limit / 100
 }
 
+test "a swap that meets with silence is proposed once more, and then dropped" {
+  opening = even_table([100], 2)
+  var search = Search.new(opening, 2, 1), swaps = List<List<Transfer>>()
+  for draft in 1..=4 {
+    swap = search.next(opening) else panic("each seat has a gift to offer")
+    search.learn(swap, Ballot.new(draft, 2))
+    swaps.push(swap)
+  }
+
+  expect swaps[0] == swaps[1] and swaps[1] != swaps[2] and swaps[2] == swaps[3]
+}
+
+type SmallLimit = Int where 0 <= it <= 200
+
+test "whatever the answers, every swap can be made, and refusals end the search" (
+  limits: [SmallLimit; 3],
+  answers: List<[Answer?; 3]>,
+  seed: u64,
+) {
+  var table = even_table(limits.map(limit => Tons(limit)), 3)
+  var search = Search.new(table, 3, seed), draft = 0
+  while search.next(table) is some(swap) {
+    proposed = table.after(swap) else panic("a giver doesn't hold its tons")
+    expect proposed != table and draft < 10_000
+
+    var vote = Ballot.new(draft, 3)
+    for seat in 0..3 {
+      entry: Answer? = if draft < answers.size { answers[draft][seat] } else { :worse }
+      if entry is some(answer) { _ = vote.hear(seat, Reply { draft, answer }) }
+    }
+
+    if vote.is_carried() { table = proposed }
+    search.learn(swap, vote)
+    draft += 1
+  }
+}
+
 type Price = Int where 1 <= it <= 100
 
 test "nobody loses, and no good swap between two delegations is left" (
