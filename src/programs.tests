@@ -1,0 +1,60 @@
+import exec { FakeExec, FakeStreams, Script, ScriptStep, Scripts }
+
+with Exec, Scripts = FakeExec.new(), Net = FakeStreams.new()
+
+// Starts a program for each script, in seat order.
+fn start(scripts: [Script]) -> Programs {
+  for seat, script in scripts { Exec.register("program{seat}", script) }
+  delegations = List.filled_by(scripts.size, seat => {
+    Delegation { name: "seat {seat}", command: ["program{seat}"] }
+  })
+
+  Programs.start(delegations, ".")
+}
+
+fn last_words(steps: [ScriptStep]) -> List<Activity> {
+  var programs = start([Script { steps: copy steps }]), seen = List<Activity>()
+  programs.dismiss(event => seen.push(event.activity))
+  seen
+}
+
+test "output is split into lines, wherever its chunks end" {
+  expect last_words([:stdout("1 be"), :sleep(1ms), :stdout("tter\r\n2 same\n3 bet")]) == [
+    :output("1 better".bytes),
+    :output("2 same".bytes),
+    :unfinished_output("3 bet".bytes),
+    :exit(:exited(0)),
+  ]
+}
+
+test "no part of an overlong line is taken for a line of its own" {
+  expect last_words([:stdout(" ".repeat(100_000)), :sleep(1ms), :stdout("1 better\n2 same\n")])
+    == [:overlong_line, :output("2 same".bytes), :exit(:exited(0))]
+}
+
+test "errors are kept apart from replies" {
+  expect last_words([:stderr("1 better\n")]) == [:error_output("1 better".bytes), :exit(:exited(0))]
+}
+
+test "a program that doesn't read holds up nobody, and is given up on in the end" {
+  var programs = start([Script { steps: [:sleep(1h)] }, Script { steps: [:read_to_end] }])
+  line = "x".repeat(6 << 20)
+  for _ in 0..2 {
+    expect programs.broadcast(line) == []
+    expect programs.listen(1s) == []
+  }
+
+  expect programs.broadcast(line) == [0]
+  expect Exec.stdin_of(1).size == 12 << 20
+}
+
+test "a program that won't leave is killed" {
+  var programs = start([Script { steps: [:sleep(1h)], ignores_signals: true }])
+  began = Clock.monotonic()
+  programs.dismiss(event => expect event.activity == :exit(:timed_out))
+  expect Exec.signals.has(:kill) and Clock.monotonic() - began < 3s
+}
+
+test "a program that can't be started is named" {
+  expect start([Script {}, Script { runnable: false }]) fails CannotStart { seat: 1, .. }
+}
