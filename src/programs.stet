@@ -2,6 +2,7 @@
 // Nothing here waits on any one program, so none can hold up the mediator or the others.
 import children { Children }
 import exec
+import io
 import streams { LineReader }
 import system
 import tasks
@@ -49,7 +50,8 @@ pub fn Programs.start(delegations: [Delegation], folder: Path) -> Programs {
       input_permit: exec.any_input(),
     }
 
-    started = exec.start(exec.any_command(delegation.command), options)
+    words = command_words(delegation, folder) catch e { fail CannotStart { seat, reason: "{e}" } }
+    started = exec.start(exec.any_command(words), options)
     if started is :not_runnable { fail CannotStart { seat, reason: "it isn't a program" } }
     if started is :failed(cause) { fail CannotStart { seat, reason: "{cause}" } }
     if not programs.running.add(seat, started, stop: exec.StopOptions { grace }) {
@@ -60,6 +62,13 @@ pub fn Programs.start(delegations: [Delegation], folder: Path) -> Programs {
   }
 
   programs
+}
+
+// A program such as ./score is in `folder`. One with no slash in its name is looked up in PATH.
+fn command_words(delegation: Delegation, folder: Path) -> List<Text> {
+  program = delegation.command[0]
+  if program.starts_with("/") or not program.contains("/") { return delegation.command }
+  ["{io.real_path(folder)}/{program}"] + delegation.command[1..]
 }
 
 // Queues the same line for every program. Returns the seats whose programs take no more input.

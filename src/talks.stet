@@ -67,7 +67,16 @@ pub fn Talks.hear(edit self, seat: Seat, reply: Reply) -> Hearing {
   if reply.draft <= @drafts { :late } else { :premature }
 }
 
-pub fn Talks.is_waiting(self) -> Bool { @open is some(draft) and not draft.ballot.is_complete() }
+pub fn Talks.yet_to_answer(self) -> List<Seat> {
+  var seats = List<Seat>()
+  if @open is some(draft) {
+    for seat, answer in draft.ballot.answers {
+      if answer is none { seats.push(seat) }
+    }
+  }
+
+  seats
+}
 
 // Closes the vote, adopts the draft if it was carried, and returns its ballot.
 pub fn Talks.close_vote(edit self) -> Ballot {

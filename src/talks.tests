@@ -10,9 +10,9 @@ test "each draft builds on the last one that was adopted" {
   for answer in [Answer.same, Answer.worse, Answer.better, Answer.worse] {
     draft = talks.propose(one_ton).ballot.draft
     _ = talks.hear(0, Reply { draft, answer })
-    expect talks.is_waiting()
+    expect talks.yet_to_answer() == [1]
     _ = talks.hear(1, Reply { draft, answer: :better })
-    expect not talks.is_waiting()
+    expect talks.yet_to_answer() == []
     _ = talks.close_vote()
   }
 

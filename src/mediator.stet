@@ -1,0 +1,104 @@
+// The loop that proposes drafts and collects the answers, until the talks end.
+import exec
+import tasks
+import ./ballot { Ballot }
+import ./programs { Event, Programs }
+import ./protocol
+import ./quotas { Seat, Transfer }
+import ./search { Search }
+import ./talks { Talks }
+import ./treaty { Treaty }
+
+pub data Procedure { timeout: Duration, patience: Int, max_drafts: Int, seed: u64 }
+
+// Why a delegation can no longer consent to anything.
+pub type Absence = exited(exec.ExitStatus) | stopped_reading | silent(drafts: Int)
+
+pub type Ending = settled | out_of_drafts | interrupted | broken_off(Seat, Absence)
+
+pub data Outcome { talks: Talks, ending: Ending }
+
+type Mediator {
+  terms: read Treaty,
+  procedure: Procedure,
+  talks: Talks,
+  programs: Programs,
+  // For each seat, how many drafts in a row it has left unanswered.
+  silences: List<Int>,
+  absences: Map<Seat, Absence> = Map(),
+}
+
+// Runs the programs in `folder`, and holds the talks. Every program has ended when this returns.
+pub fn mediate(terms: Treaty, folder: Path, procedure: Procedure) -> Outcome {
+  seats = terms.delegations.size
+  var mediator = Mediator {
+    terms,
+    procedure,
+    talks: Talks.new(terms.opening, seats),
+    programs: Programs.start(terms.delegations, folder),
+    silences: List.filled(seats, 0),
+  }
+
+  ending = mediator.negotiate()
+  mediator.programs.dismiss(_ => {})
+  Outcome { talks: mediator.talks, ending }
+}
+
+fn Mediator.negotiate(edit self) -> Ending {
+  var swaps = Search.new(@terms.opening, @talks.seats, @procedure.seed)
+  loop {
+    if tasks.is_canceled() { return :interrupted }
+
+    // Every draft needs every seat's consent, so one absence ends the talks.
+    if @absences.entry_list().first() is some(first) { return :broken_off(first.key, first.value) }
+
+    swap = swaps.next(@talks.agreement()) else return :settled
+    if @talks.drafts >= @procedure.max_drafts { return :out_of_drafts }
+    vote = @put_to_vote(swap)
+    @count_silences(vote)
+    swaps.learn(swap, vote)
+  }
+}
+
+fn Mediator.put_to_vote(edit self, swap: [Transfer]) -> Ballot {
+  draft = @talks.propose(swap)
+  question = protocol.question_line(@terms, draft.ballot.draft, @talks.agreement(), draft.quotas)
+  for seat in @programs.broadcast(question) { @note_absence(seat, :stopped_reading) }
+
+  // An objection doesn't end the vote early, since the others could tell that from the timing.
+  deadline = Clock.monotonic() + @procedure.timeout
+  while @expects_an_answer() and not tasks.is_canceled() {
+    time_left = deadline - Clock.monotonic()
+    if time_left <= 0s { break }
+    for event in @programs.listen(time_left) { @handle(event) }
+  }
+
+  @talks.close_vote()
+}
+
+fn Mediator.expects_an_answer(self) -> Bool {
+  @talks.yet_to_answer().any(seat => not @absences.has(seat))
+}
+
+fn Mediator.handle(edit self, event: Event) {
+  match event.activity {
+    :output(line) => if protocol.parse_reply(line) is some(reply) {
+      _ = @talks.hear(event.seat, reply)
+    }
+    :unfinished_output(_) | :error_output(_) | :overlong_line => {}
+    // This says more than any absence that was noted before.
+    :exit(status) => @absences[event.seat] = :exited(status)
+  }
+}
+
+fn Mediator.count_silences(edit self, vote: Ballot) {
+  for seat, answer in vote.answers {
+    drafts = if answer is none { @silences[seat] + 1 } else { 0 }
+    @silences[seat] = drafts
+    if drafts >= @procedure.patience { @note_absence(seat, :silent(drafts)) }
+  }
+}
+
+fn Mediator.note_absence(edit self, seat: Seat, absence: Absence) {
+  if not @absences.has(seat) { @absences[seat] = absence }
+}

@@ -1,0 +1,62 @@
+// Words the result of the talks.
+import exec
+import unicode
+import ./mediator { Absence, Ending }
+import ./quotas { Quotas }
+import ./talks { Talks }
+import ./treaty { Treaty }
+
+// Has a row for each delegation, and a column for each stock.
+pub fn quota_table(terms: Treaty, table: Quotas) -> Text {
+  var rows: List<List<Text>> = [["Tons"] + terms.stock_names]
+  for seat, delegation in terms.delegations {
+    shares = table.stocks.map(division => division.shares[seat].with_commas())
+    rows.push([Text(delegation.name)] + shares)
+  }
+
+  rows.push(["Limit"] + table.stocks.map(division => division.limit.with_commas()))
+  unicode.format_table(
+    rows,
+    [unicode.Align.left] + List.filled(table.stocks.size, unicode.Align.right),
+  )
+}
+
+// The table that the talks ended with, and which draft it was.
+pub fn conclusion(terms: Treaty, state: Talks) -> Text {
+  heading = match state.last_adopted {
+    some(draft) => "The agreement is draft {draft.ballot.draft}, the last that everybody accepted."
+    none => "No draft was adopted. The opening table stands, and nobody voted on it."
+  }
+
+  "{heading}\n\n{quota_table(terms, state.agreement())}"
+}
+
+// This is for the operator alone, since it may name a delegation that fell silent.
+pub fn reason_for(terms: Treaty, ending: Ending) -> Text {
+  match ending {
+    :settled => "there are no more swaps to try"
+    :out_of_drafts => "that's the limit, which --max-drafts can raise"
+    :interrupted => "they were interrupted"
+    :broken_off(seat, absence) =>
+      "the program of {terms.delegations[seat].name} {describe(absence)}"
+  }
+}
+
+fn describe(absence: Absence) -> Text {
+  match absence {
+    :exited(status) => describe_exit(status)
+    :stopped_reading => "stopped reading its input"
+    :silent(drafts) => "left {drafts.with_noun("draft", "drafts")} in a row unanswered"
+  }
+}
+
+pub fn describe_exit(status: exec.ExitStatus) -> Text {
+  match status {
+    :exited(code) => "exited with code {code}"
+    :killed(signal) => "was killed by signal {signal}"
+    :timed_out | :canceled | :too_large => "had to be stopped"
+    :needs_terminal => "tried to use the terminal"
+    :not_runnable => "couldn't be run"
+    :failed(cause) => "couldn't be run: {cause}"
+  }
+}
