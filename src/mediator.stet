@@ -5,8 +5,10 @@ import ./ballot { Ballot }
 import ./programs { Event, Programs }
 import ./protocol
 import ./quotas { Seat, Transfer }
+import ./report
 import ./search { Search }
 import ./talks { Talks }
+import ./transcripts { Transcripts }
 import ./treaty { Treaty }
 
 pub data Procedure { timeout: Duration, patience: Int, max_drafts: Int, seed: u64 }
@@ -16,12 +18,13 @@ pub type Absence = exited(exec.ExitStatus) | stopped_reading | silent(drafts: In
 
 pub type Ending = settled | out_of_drafts | interrupted | broken_off(Seat, Absence)
 
-pub data Outcome { talks: Talks, ending: Ending }
+pub data Outcome { talks: Talks, transcripts: Transcripts, ending: Ending }
 
 type Mediator {
   terms: read Treaty,
   procedure: Procedure,
   talks: Talks,
+  transcripts: Transcripts,
   programs: Programs,
   // For each seat, how many drafts in a row it has left unanswered.
   silences: List<Int>,
@@ -35,13 +38,28 @@ pub fn mediate(terms: Treaty, folder: Path, procedure: Procedure) -> Outcome {
     terms,
     procedure,
     talks: Talks.new(terms.opening, seats),
+    transcripts: Transcripts.new(terms.delegations.map(delegation => Text(delegation.name))),
     programs: Programs.start(terms.delegations, folder),
     silences: List.filled(seats, 0),
   }
 
+  mediator.transcripts.announce("The opening table\n\n{report.quota_table(terms, terms.opening)}")
   ending = mediator.negotiate()
-  mediator.programs.dismiss(_ => {})
-  Outcome { talks: mediator.talks, ending }
+  mediator.adjourn()
+  Outcome { talks: mediator.talks, transcripts: mediator.transcripts, ending }
+}
+
+// The transcripts don't say why the talks ended, since that may be another delegation's silence.
+fn Mediator.adjourn(edit self) {
+  @transcripts.announce("The talks ended.\n")
+  @programs.dismiss()
+  tasks.uncanceled(forever, () => {
+    while not @programs.have_ended() {
+      for event in @programs.listen(forever) { @handle(event) }
+    }
+  })
+
+  @transcripts.announce(report.conclusion(@terms, @talks))
 }
 
 fn Mediator.negotiate(edit self) -> Ending {
@@ -55,6 +73,7 @@ fn Mediator.negotiate(edit self) -> Ending {
     swap = swaps.next(@talks.agreement()) else return :settled
     if @talks.drafts >= @procedure.max_drafts { return :out_of_drafts }
     vote = @put_to_vote(swap)
+    @transcripts.record_vote(vote)
     @count_silences(vote)
     swaps.learn(swap, vote)
   }
@@ -62,6 +81,7 @@ fn Mediator.negotiate(edit self) -> Ending {
 
 fn Mediator.put_to_vote(edit self, swap: [Transfer]) -> Ballot {
   draft = @talks.propose(swap)
+  @transcripts.announce(report.proposal(@terms, draft.ballot.draft, swap))
   question = protocol.question_line(@terms, draft.ballot.draft, @talks.agreement(), draft.quotas)
   for seat in @programs.broadcast(question) { @note_absence(seat, :stopped_reading) }
 
@@ -81,14 +101,28 @@ fn Mediator.expects_an_answer(self) -> Bool {
 }
 
 fn Mediator.handle(edit self, event: Event) {
-  match event.activity {
-    :output(line) => if protocol.parse_reply(line) is some(reply) {
-      _ = @talks.hear(event.seat, reply)
+  // What a program writes counts only for its own seat, and goes only in its own transcript.
+  claim before Talks.hear(_, seat, _) { seat == event.seat }
+  claim before Transcripts.note(_, seat, _) { seat == event.seat }
+  claim Transcripts.announce never called
+
+  note = match event.activity {
+    :output(line) => {
+      hearing = protocol.parse_reply(line).map(reply => @talks.hear(event.seat, reply))
+      if hearing == :counted { return }  // It's recorded with the vote.
+      report.ignored_line(line, hearing)
     }
-    :unfinished_output(_) | :error_output(_) | :overlong_line => {}
-    // This says more than any absence that was noted before.
-    :exit(status) => @absences[event.seat] = :exited(status)
+    :unfinished_output(line) => report.ignored_line(line, none)
+    :error_output(line) => "Your program logged {report.quoted(line)}."
+    :overlong_line => "Your program wrote a line that was too long to keep."
+    :exit(status) => {
+      // This says more than any absence that was noted before.
+      @absences[event.seat] = :exited(status)
+      "Your program {report.describe_exit(status)}."
+    }
   }
+
+  @transcripts.note(event.seat, note)
 }
 
 fn Mediator.count_silences(edit self, vote: Ballot) {

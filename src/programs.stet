@@ -126,16 +126,12 @@ fn Stream.read(
   }
 }
 
-// Closes every program's input, which asks it to exit, and stops those that don't.
-pub fn Programs.dismiss(edit self, on_event: fn(Event)) {
+// Closes every program's input, which asks it to exit. `listen` then stops those that don't.
+pub fn Programs.dismiss(edit self) {
   for seat in 0..@readers.size {
     @running.close(seat)
     @running.set_time_limit(seat, grace)
   }
-
-  tasks.uncanceled(forever, () => {
-    while not @running.is_empty() {
-      for event in @listen(forever) { on_event(event) }
-    }
-  })
 }
+
+pub fn Programs.have_ended(self) -> Bool { @running.is_empty() }

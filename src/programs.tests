@@ -12,9 +12,13 @@ fn start(scripts: [Script]) -> Programs {
   Programs.start(delegations, ".")
 }
 
-fn last_words(steps: [ScriptStep]) -> List<Activity> {
-  var programs = start([Script { steps: copy steps }]), seen = List<Activity>()
-  programs.dismiss(event => seen.push(event.activity))
+fn last_words(steps: [ScriptStep], ignores_signals: Bool = false) -> List<Activity> {
+  var programs = start([Script { steps: copy steps, ignores_signals }]), seen = List<Activity>()
+  programs.dismiss()
+  while not programs.have_ended() {
+    for event in programs.listen(forever) { seen.push(event.activity) }
+  }
+
   seen
 }
 
@@ -49,9 +53,8 @@ test "a program that doesn't read holds up nobody, and is given up on in the end
 }
 
 test "a program that won't leave is killed" {
-  var programs = start([Script { steps: [:sleep(1h)], ignores_signals: true }])
   began = Clock.monotonic()
-  programs.dismiss(event => expect event.activity == :exit(:timed_out))
+  expect last_words([:sleep(1h)], ignores_signals: true) == [:exit(:timed_out)]
   expect Exec.signals.has(:kill) and Clock.monotonic() - began < 3s
 }
 

@@ -1,8 +1,10 @@
-// Words the result of the talks.
+// Words the drafts, the result of the talks and what the programs did.
 import exec
+import printf
 import unicode
+import ./ballot { Hearing }
 import ./mediator { Absence, Ending }
-import ./quotas { Quotas }
+import ./quotas { Quotas, Transfer }
 import ./talks { Talks }
 import ./treaty { Treaty }
 
@@ -20,6 +22,33 @@ pub fn quota_table(terms: Treaty, table: Quotas) -> Text {
     [unicode.Align.left] + List.filled(table.stocks.size, unicode.Align.right),
   )
 }
+
+pub fn proposal(terms: Treaty, draft: Int, swap: [Transfer]) -> Text {
+  var text = "Draft {draft}\n"
+  for transfer in swap {
+    giver = terms.delegations[transfer.from].name
+    taker = terms.delegations[transfer.to].name
+    stock = terms.stock_names[transfer.stock]
+    text.add("  {giver} gives {taker} {transfer.tons.with_commas()} t of {stock}.\n")
+  }
+
+  text
+}
+
+// Says why a line didn't count. `hearing` is none if the line wasn't a reply at all.
+pub fn ignored_line(line: [u8], hearing: Hearing?) -> Text {
+  why = match hearing {
+    none => "isn't a whole reply"
+    some(:late) => "came too late to count"
+    some(:premature) => "is about a draft that hadn't been proposed"
+    some(:repeated) => "came after its first answer"
+    some(:counted) => panic("this line did count")
+  }
+
+  "Your program wrote {quoted(line)}, which {why}."
+}
+
+pub fn quoted(line: [u8]) -> Text { "\"{printf.replace_control_chars(line.utf8_lossy())}\"" }
 
 // The table that the talks ended with, and which draft it was.
 pub fn conclusion(terms: Treaty, state: Talks) -> Text {
