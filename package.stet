@@ -4,5 +4,6 @@ stet 55 sha384:26ddffcae810c9e652173bd82c143449b901fbec22662ef3d37be99e9c436ea6b
 limits src/main.stet
   // The treaty file names the programs, and they run in its folder, which may be anywhere.
   may read anything
+  may edit $2
   may run anything
   only src/programs may use programs

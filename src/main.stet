@@ -1,25 +1,27 @@
-// mediator TREATY [OPTIONS]
+// mediator TREATY OUT [OPTIONS]
 //
 // Shuttles draft quota tables among the delegations' programs, and prints the last one that they
 // all accepted.
 import cli
 import io
 import system
-import ./mediator { Procedure }
+import ./mediator { Outcome, Procedure }
 import ./programs
+import ./records { Records }
 import ./report
-import ./treaty
+import ./treaty { Treaty }
 
 // Searches for a division of fishing quotas that every delegation's program accepts.
 data Options {
   treaty: cli.File,            // the JSON file that lists the stocks and the delegations
+  out: cli.File,               // the folder for agreement.json and the transcripts
   timeout: Timeout = 5s,       // how long the programs have to answer each draft
   patience: Count = 5,         // end the talks once a program has missed N drafts in a row
   max_drafts: Count = 10_000,  // end the talks after N drafts
   seed: u64 = 1,               // chooses the order in which swaps are tried
 }
 
-Options is cli.Cli { treaty as "TREATY" }
+Options is cli.Cli { treaty as "TREATY", out as "OUT" }
 
 type Timeout = Duration where it > 0s, "has to be more than 0s"
 type Count = Int where 1 <= it
@@ -31,17 +33,25 @@ table Exit     | code: u8 {
   output_lost  | 3
 }
 
-data Failure { exit: Exit, message: Text }
+data CannotBegin { message: Text }
 
-fn read_treaty(file: cli.File) -> treaty.Treaty {
-  source = io.read(file.path()) catch e { fail Failure { exit: :cannot_begin, message: "{e}" } }
-  treaty.parse(source) catch e {
-    fail Failure { exit: :cannot_begin, message: "{file.text()}: {e.reason}" }
+fn read_treaty(file: cli.File) -> Treaty {
+  source = io.read(file.path()) catch e { fail CannotBegin { message: "{e}" } }
+  treaty.parse(source) catch e { fail CannotBegin { message: "{file.text()}: {e.reason}" } }
+}
+
+fn reserve_records(folder: Path) -> Records {
+  Records.reserve(folder) catch e {
+    message = match e {
+      records.CannotUse(refusal) => refusal.reason
+      io.Error(cause) => "{cause}"
+    }
+
+    fail CannotBegin { message }
   }
 }
 
-fn run(options: Options) -> Exit {
-  terms = read_treaty(options.treaty)
+fn hold_talks(terms: Treaty, options: Options) -> Outcome {
   procedure = Procedure {
     timeout: options.timeout,
     patience: options.patience,
@@ -50,22 +60,40 @@ fn run(options: Options) -> Exit {
   }
 
   treaty_folder = options.treaty.setting().parent_folder()
-  outcome = mediator.mediate(terms, "{treaty_folder}", procedure) catch programs.CannotStart(e) {
+  mediator.mediate(terms, "{treaty_folder}", procedure) catch programs.CannotStart(e) {
     delegation = terms.delegations[e.seat]
     message = "can't start {delegation.command[0]} for {delegation.name}: {e.reason}"
-    fail Failure { exit: :cannot_begin, message }
+    fail CannotBegin { message }
+  }
+}
+
+// Saves the outcome and prints it. Each is tried even if the other fails.
+fn publish(terms: Treaty, outcome: Outcome, out: Records) -> Exit {
+  var exit: Exit = match outcome.ending {
+    :settled | :out_of_drafts => :concluded
+    :interrupted | :broken_off(_, _) => :broken_off
+  }
+
+  out.save(terms, outcome) catch e {
+    tell_operator("can't save the records: {e}")
+    exit = :output_lost
   }
 
   drafts = outcome.talks.drafts.with_noun("draft", "drafts")
   tell_operator("the talks ended after {drafts}: {report.reason_for(terms, outcome.ending)}")
   io.write_stdout(report.conclusion(terms, outcome.talks)) catch e {
-    fail Failure { exit: :output_lost, message: "can't print the agreement: {e}" }
+    tell_operator("can't print the agreement: {e}")
+    exit = :output_lost
   }
 
-  match outcome.ending {
-    :settled | :out_of_drafts => :concluded
-    :interrupted | :broken_off(_, _) => :broken_off
-  }
+  exit
+}
+
+fn run(options: Options) -> Exit {
+  terms = read_treaty(options.treaty)
+  out = reserve_records(options.out.path())
+  outcome = hold_talks(terms, options)
+  publish(terms, outcome, out)
 }
 
 fn tell_operator(message: Str) { io.print_error("mediator: {message}") }
@@ -74,7 +102,7 @@ fn main() -> u8 {
   options = cli.read<Options>("mediator") catch e { return cli.report(e) }
   exit = run(options) catch failure {
     tell_operator(failure.message)
-    failure.exit
+    Exit.cannot_begin
   }
 
   exit.code

@@ -2,7 +2,7 @@
 import exec
 import json
 import tasks
-import server/scenarios { CommandResult, run_command, write_file }
+import server/scenarios { CommandResult, read_file, run_command, write_file }
 import ./protocol { Question }
 
 // Answers each question. North prefers cod, and South prefers ling.
@@ -35,6 +35,11 @@ fn delegate(program: Str) -> u8 {
       if draft == 1 { _ = tasks.sleep(7s) }
       say("{draft} {answer}")
     })
+    "chatty" => answer_each((draft, answer) => {
+      io.print_error("secret plan")
+      say("hmm\n{draft + 1} same\n{draft} {answer}")
+    })
+    "contrary" => answer_each((draft, _) => say("{draft} worse"))
     "two_faced" => answer_each((draft, _) => say("{draft} better\n{draft} worse"))
     "agreeable" => answer_each((draft, _) => say("{draft} better"))
     "quitter" => answer_each((draft, answer) => {
@@ -61,7 +66,9 @@ fn with_programs(north: Str, south: Str, scene: fn()) {
   })
 }
 
-fn mediate(options: Str = "") -> CommandResult { run_command("treaty.json {options}") }
+fn mediate(options: Str = "", out: Str = "out") -> CommandResult {
+  run_command("treaty.json {out} {options}")
+}
 
 const best_table = """
   Tons     cod   ling
@@ -104,7 +111,7 @@ test "neither silence nor a late answer is consent" with scenarios {
 test "a swap whose answer came too late is adopted only when it's proposed again" with scenarios {
   with_programs("honest", "slow_start", () => {
     expect mediate().stdout.starts_with("The agreement is draft 2,")
-    expect mediate("--timeout 8s").stdout.starts_with("The agreement is draft 1,")
+    expect mediate("--timeout 8s", "again").stdout.starts_with("The agreement is draft 1,")
   })
 }
 
@@ -140,5 +147,95 @@ test "the talks don't begin if the treaty, an option or a program is wrong" with
     write_file("treaty.json", `{"stocks":[],"delegations":[]}`)
     expect mediate()
       == CommandResult { exit_code: 2, stderr: "mediator: treaty.json: there has to be a stock\n" }
+  })
+}
+
+fn transcript(name: Str, out: Str = "out") -> Text {
+  read_file("{out}/transcripts/{name}.txt") else panic("{name} has no transcript")
+}
+
+fn saved_agreement(out: Str = "out") -> Text {
+  saved = read_file("{out}/agreement.json") else panic("no agreement was saved")
+  saved.words().list().join("")
+}
+
+const north_transcript = """
+  Transcript for North
+
+  The opening table
+
+  Tons     cod   ling
+  North  1,000  1,000
+  South  1,000  1,000
+  Limit  2,000  2,000
+
+  Draft 1
+    South gives North 1,000 t of cod.
+    North gives South 1,000 t of ling.
+    You said better. Adopted.
+
+  The talks ended.
+    Your program exited with code 0.
+
+  The agreement is draft 1, the last that everybody accepted.
+
+  {best_table}
+  """
+
+test "the agreement is saved, with a transcript for each delegation" with scenarios {
+  with_programs("honest", "chatty", () => {
+    expect mediate("--max-drafts 1").exit_code == 0
+    expect saved_agreement()
+      == `{"draft":1,"shares":{"cod":{"North":2000,"South":0},"ling":{"North":0,"South":2000}}}`
+    expect transcript("North") == north_transcript
+
+    south = transcript("South")
+    expect south.contains(`  Your program logged "secret plan".`)
+    expect south.contains(`  Your program wrote "hmm", which isn't a whole reply.`)
+    expect south.contains(`"2 same", which is about a draft that hadn't been proposed.`)
+  })
+}
+
+test "a transcript is the same whether another delegation objected or was silent" with scenarios {
+  with_programs("honest", "contrary", () => {
+    _ = mediate("--max-drafts 1")
+    write_file("treaty.json", treaty_with("honest", "silent"))
+    _ = mediate("--max-drafts 1", "again")
+    expect transcript("North") == transcript("North", "again")
+    expect transcript("South").contains("You said worse. Not adopted.")
+    expect transcript("South", "again").contains("You gave no answer. Not adopted.")
+    expect saved_agreement().starts_with(`{"draft":null,"shares":{"cod":{"North":1000,`)
+  })
+}
+
+test "a late answer is in its own transcript" with scenarios {
+  with_programs("honest", "slow_start", () => {
+    _ = mediate()
+    expect transcript("South").contains(`"1 better", which came too late to count.`)
+  })
+}
+
+test "the records of earlier talks are never replaced" with scenarios {
+  with_programs("honest", "slow_start", () => {
+    results = tasks.map_index(2, _ => mediate())
+    expect results.map(result => result.exit_code).sorted() == [0, 2]
+    expect results.any(result => result.stderr == "mediator: another mediator is using out\n")
+    expect mediate() == CommandResult {
+      exit_code: 2,
+      stderr: "mediator: out already has the records of earlier talks\n",
+    }
+  })
+}
+
+test "whatever fails, the records are whole or the exit code says so" with scenarios {
+  with_programs("honest", "honest", () => {
+    result = simulate(() => mediate("--max-drafts 2"))
+    if result.exit_code is 0 | 1 or read_file("out/agreement.json") is not none {
+      is_adopted = not saved_agreement().starts_with(`{"draft":null`)
+      for name in ["North", "South"] {
+        expect transcript(name).ends_with(if is_adopted { best_table } else { no_agreement })
+        expect transcript(name).contains("You said better. Adopted.") == is_adopted
+      }
+    }
   })
 }

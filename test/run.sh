@@ -15,5 +15,5 @@ cat > talks/treaty.json <<'END'
 END
 
 # A program is found relative to the treaty file.
-"$PROGRAM" talks/treaty.json --max-drafts 3 > printed
+"$PROGRAM" talks/treaty.json records --max-drafts 3 > printed
 grep -q 'The agreement is draft 3,' printed
