@@ -4,7 +4,9 @@
 // all accepted.
 import cli
 import io
+import sockets
 import system
+import tasks
 import ./mediator { Outcome, Procedure }
 import ./programs
 import ./records { Records }
@@ -25,6 +27,9 @@ Options is cli.Cli { treaty as "TREATY", out as "OUT" }
 
 type Timeout = Duration where it > 0s, "has to be more than 0s"
 type Count = Int where 1 <= it
+
+// After a signal, this is how long it may take to stop the programs and save the records.
+const time_to_finish = 1m
 
 table Exit     | code: u8 {
   concluded    | 0
@@ -92,8 +97,15 @@ fn publish(terms: Treaty, outcome: Outcome, out: Records) -> Exit {
 fn run(options: Options) -> Exit {
   terms = read_treaty(options.treaty)
   out = reserve_records(options.out.path())
-  outcome = hold_talks(terms, options)
-  publish(terms, outcome, out)
+
+  // A signal ends the talks early, but their records are still saved.
+  (exit, received) = sockets.until_signal([:int, :term, :hup], time_to_finish, () => {
+    outcome = hold_talks(terms, options)
+    tasks.uncanceled(forever, () => publish(terms, outcome, out))
+  })
+
+  if received is some(signal) { Signals.exit_with_signal(signal) }
+  exit
 }
 
 fn tell_operator(message: Str) { io.print_error("mediator: {message}") }

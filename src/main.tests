@@ -2,7 +2,7 @@
 import exec
 import json
 import tasks
-import server/scenarios { CommandResult, read_file, run_command, write_file }
+import server/scenarios { CommandResult, read_file, run_command, start_command, write_file }
 import ./protocol { Question }
 
 // Answers each question. North prefers cod, and South prefers ling.
@@ -38,6 +38,10 @@ fn delegate(program: Str) -> u8 {
     "chatty" => answer_each((draft, answer) => {
       io.print_error("secret plan")
       say("hmm\n{draft + 1} same\n{draft} {answer}")
+    })
+    "hangs" => answer_each((draft, answer) => {
+      if draft == 2 { _ = tasks.sleep(24h) }
+      say("{draft} {answer}")
     })
     "contrary" => answer_each((draft, _) => say("{draft} worse"))
     "two_faced" => answer_each((draft, _) => say("{draft} better\n{draft} worse"))
@@ -237,5 +241,18 @@ test "whatever fails, the records are whole or the exit code says so" with scena
         expect transcript(name).contains("You said better. Adopted.") == is_adopted
       }
     }
+  })
+}
+
+test "a signal ends the talks with what was adopted, and saves the records" with scenarios {
+  with_programs("agreeable", "hangs", () => {
+    process = start_command("treaty.json out --timeout 1h")
+    expect process.wait_for_exit(1m) is none
+    process.signal(:int)
+    expect process.wait_for_exit(5s) == 130
+    expect process.stdout().ends_with(best_table) and process.stderr().contains("interrupted")
+    expect saved_agreement().starts_with(`{"draft":1,`)
+    expect transcript("North").contains("You said better. Not adopted.")
+    expect transcript("South").contains("Your program had to be stopped.")
   })
 }
