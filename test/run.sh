@@ -1,7 +1,11 @@
 #!/bin/sh
-# Runs the built mediator, $PROGRAM, with real programs on real pipes.
+# Runs the built mediator, $PROGRAM, against real programs that misbehave.
 set -eu
 
+fail() { echo "$*"; exit 1; }
+expect_text() { grep -qF -- "$2" "$1" || fail "expected '$2' in $1, but got: $(tail -n 20 "$1")"; }
+
+# Programs are found relative to the treaty file, and run in its folder.
 mkdir talks
 cat > talks/agreeable <<'END'
 #!/bin/sh
@@ -9,11 +13,81 @@ draft=0
 while read -r _; do draft=$((draft + 1)); echo "$draft better"; done
 END
 chmod +x talks/agreeable
-cat > talks/treaty.json <<'END'
-{"stocks": [{"name": "cod", "limit": 10}],
- "delegations": [{"name": "A", "command": ["./agreeable"]}, {"name": "B", "command": ["./agreeable"]}]}
-END
 
-# A program is found relative to the treaty file.
-"$PROGRAM" talks/treaty.json records --max-drafts 3 > printed
-grep -q 'The agreement is draft 3,' printed
+# Seats the agreeable program as A, and this shell script as B.
+seat() {
+  rm -rf out talks/pid
+  printf '%s\n' "$1" > talks/b.sh
+  cat > talks/treaty.json <<'END'
+{"stocks": [{"name": "cod", "limit": 10}],
+ "delegations": [{"name": "A", "command": ["./agreeable"]}, {"name": "B", "command": ["sh", "b.sh"]}]}
+END
+}
+
+# Takes the exit code to expect, and then the mediator's options.
+mediate() {
+  expected=$1
+  shift
+  code=0
+  timeout 30 "$PROGRAM" talks/treaty.json out "$@" > printed 2> errors || code=$?
+  [ "$code" = "$expected" ] || fail "expected exit code $expected, but got $code: $(cat errors)"
+}
+
+# Waits up to ten seconds for a condition.
+eventually() {
+  for _ in $(seq 100); do
+    if eval "$1"; then return; fi
+    sleep 0.1
+  done
+  fail "never true: $1"
+}
+
+has_ended() { ! kill -0 "$(cat talks/pid)" 2> /dev/null; }
+
+seat 'exec ./agreeable'
+mediate 0 --max-drafts 3
+expect_text printed 'The agreement is draft 3,'
+
+# A crash ends the talks without waiting for the timeout.
+seat 'read -r _; echo 1 same; read -r _; echo oops >&2; kill -KILL $$'
+mediate 1 --timeout 1h
+expect_text printed 'The agreement is draft 1,'
+expect_text errors 'the program of B was killed by signal 9'
+expect_text out/transcripts/B.txt 'logged "oops"'
+
+# A flood of stale consent, of errors or of bytes with no newline changes nothing, and isn't kept.
+for flood in 'yes 0 better' 'yes >&2' 'cat /dev/zero'; do
+  seat "$flood"
+  mediate 1 --timeout 200ms --patience 2
+  expect_text printed 'No draft was adopted.'
+  [ "$(wc -c < out/transcripts/B.txt)" -lt 30000 ] || fail "$flood filled the transcript"
+done
+
+# A program that ignores SIGTERM is killed, and so is a process that left its session.
+seat 'trap "" TERM; setsid sleep 60 & echo $! > pid; read -r _; echo 1 worse; sleep 60'
+mediate 0 --max-drafts 1
+has_ended || fail 'a process outlived the mediator'
+
+# Starts the mediator with a program that accepts one draft, and then hangs.
+start_and_hang() {
+  seat "read -r _; echo 1 better; read -r _; echo \$\$ > pid; exec $1"
+  "$PROGRAM" talks/treaty.json out --timeout 1h > printed 2> errors &
+  mediator=$!
+  eventually '[ -s talks/pid ]'
+}
+
+# SIGTERM gets through, even in a flood, and the records are saved.
+for hang in 'sleep 60' 'timeout 60 yes'; do
+  start_and_hang "$hang"
+  kill -TERM "$mediator"
+  code=0
+  wait "$mediator" 2> /dev/null || code=$?
+  [ "$code" = 143 ] || fail "expected to end by SIGTERM, but got $code"
+  expect_text out/agreement.json '"draft": 1,'
+  has_ended || fail 'a program outlived the mediator'
+done
+
+# Nothing can be saved after SIGKILL, but no program is left running.
+start_and_hang 'sleep 60'
+kill -KILL "$mediator"
+eventually has_ended
