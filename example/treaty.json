@@ -5,8 +5,8 @@
     {"name": "mackerel", "limit": 150000}
   ],
   "delegations": [
-    {"name": "Norway", "command": ["./delegate.py", "norway.json"]},
-    {"name": "Iceland", "command": ["./delegate.py", "iceland.json"]},
-    {"name": "Faroes", "command": ["./delegate.py", "faroes.json"]}
+    {"name": "Norway", "command": ["./delegate.py", "norway.json"], "files": ["norway.json"]},
+    {"name": "Iceland", "command": ["./delegate.py", "iceland.json"], "files": ["iceland.json"]},
+    {"name": "Faroes", "command": ["./delegate.py", "faroes.json"], "files": ["faroes.json"]}
   ]
 }

@@ -11,6 +11,7 @@ import ./mediator { Outcome, Procedure }
 import ./programs
 import ./records { Records }
 import ./report
+import ./sandbox
 import ./treaty { Treaty }
 
 // Searches for a division of fishing quotas that every delegation's program accepts.
@@ -21,6 +22,7 @@ data Options {
   patience: Count = 5,         // end the talks once a program has missed N drafts in a row
   max_drafts: Count = 10_000,  // end the talks after N drafts
   seed: u64 = 1,               // chooses the order in which swaps are tried
+  sandbox: Bool,               // have the kernel keep each program to its own files and pipes
 }
 
 Options is cli.Cli { treaty as "TREATY", out as "OUT" }
@@ -62,6 +64,7 @@ fn hold_talks(terms: Treaty, options: Options) -> Outcome {
     patience: options.patience,
     max_drafts: options.max_drafts,
     seed: options.seed,
+    is_sandboxed: options.sandbox,
   }
 
   treaty_folder = options.treaty.setting().parent_folder()
@@ -111,6 +114,8 @@ fn run(options: Options) -> Exit {
 fn tell_operator(message: Str) { io.print_error("mediator: {message}") }
 
 fn main() -> u8 {
+  if sandbox.request() is some(request) { return sandbox.enter(request) }
+
   options = cli.read<Options>("mediator") catch e { return cli.report(e) }
   exit = run(options) catch failure {
     tell_operator(failure.message)

@@ -11,7 +11,13 @@ import ./talks { Talks }
 import ./transcripts { Transcripts }
 import ./treaty { Treaty }
 
-pub data Procedure { timeout: Duration, patience: Int, max_drafts: Int, seed: u64 }
+pub data Procedure {
+  timeout: Duration,
+  patience: Int,
+  max_drafts: Int,
+  seed: u64,
+  is_sandboxed: Bool,
+}
 
 // Why a delegation can no longer consent to anything.
 pub type Absence = exited(exec.ExitStatus) | stopped_reading | silent(drafts: Int)
@@ -39,7 +45,7 @@ pub fn mediate(terms: Treaty, folder: Path, procedure: Procedure) -> Outcome {
     procedure,
     talks: Talks.new(terms.opening, seats),
     transcripts: Transcripts.new(terms.delegations.map(delegation => Text(delegation.name))),
-    programs: Programs.start(terms.delegations, folder),
+    programs: Programs.start(terms.delegations, folder, procedure.is_sandboxed),
     silences: List.filled(seats, 0),
   }
 

@@ -7,6 +7,7 @@ import streams { LineReader }
 import system
 import tasks
 import ./quotas { Seat }
+import ./sandbox
 import ./treaty { Delegation }
 
 // A reply takes a few bytes. This only keeps a runaway program from filling the memory.
@@ -36,7 +37,7 @@ type Readers { output: Stream, error: Stream }
 // Dropping this kills every program, along with whatever it has started.
 pub type Programs { running: Children<Seat>, readers: List<Readers> }
 
-pub fn Programs.start(delegations: [Delegation], folder: Path) -> Programs {
+pub fn Programs.start(delegations: [Delegation], folder: Path, is_sandboxed: Bool) -> Programs {
   var programs = Programs { running: Children<Seat>.new(max_unread_bytes), readers: [] }
   for seat, delegation in delegations {
     options = exec.Start {
@@ -50,7 +51,19 @@ pub fn Programs.start(delegations: [Delegation], folder: Path) -> Programs {
       input_permit: exec.any_input(),
     }
 
-    words = command_words(delegation, folder) catch e { fail CannotStart { seat, reason: "{e}" } }
+    var words = command_words(delegation, folder) catch e {
+      fail CannotStart { seat, reason: "{e}" }
+    }
+
+    if is_sandboxed {
+      // Otherwise a missing program would be noticed only after the talks had begun.
+      exec.check_exists(exec.any_command(words), options) catch cause {
+        fail CannotStart { seat, reason: "{cause}" }
+      }
+
+      words = sandbox.wrap(words, delegation.files)
+    }
+
     started = exec.start(exec.any_command(words), options)
     if started is :not_runnable { fail CannotStart { seat, reason: "it isn't a program" } }
     if started is :failed(cause) { fail CannotStart { seat, reason: "{cause}" } }

@@ -9,7 +9,7 @@ fn start(scripts: [Script]) -> Programs {
     Delegation { name: "seat {seat}", command: ["program{seat}"] }
   })
 
-  Programs.start(delegations, ".")
+  Programs.start(delegations, ".", is_sandboxed: false)
 }
 
 fn last_words(steps: [ScriptStep], ignores_signals: Bool = false) -> List<Activity> {

@@ -19,7 +19,8 @@ fn is_printable(name: Str) -> Bool {
 
 type CommandWords = List<Text> where it.size > 0, "has to name a program"
 
-pub data Delegation { name: DelegationName, command: CommandWords }
+// `files` are the files and folders that its program may read from inside a sandbox.
+pub data Delegation { name: DelegationName, command: CommandWords, files: List<Text> = [] }
 
 // Without `opening`, the stock is divided evenly. A delegation that it leaves out gets nothing.
 data StockEntry { name: Name, limit: Tons, opening: Map<Text, Tons>? }

@@ -1,0 +1,70 @@
+#!/usr/bin/env python3
+"""Seats a spy, which gets at the other delegation unless the mediator is given --sandbox."""
+import json
+import os
+import subprocess
+import sys
+from pathlib import Path
+
+SPY = """
+import os, sys
+
+def attempt(name, action):
+    try:
+        action()
+        print(name, "worked", file=sys.stderr)
+    except OSError:
+        print(name, "failed", file=sys.stderr)
+
+mediator = int(open("mediator.pid").read())
+sys.stdin.readline()
+attempt("own file", lambda: open("spy.txt").read())
+attempt("priorities", lambda: open("victim.txt").read())
+attempt("pipes", lambda: os.readlink(f"/proc/{mediator}/fd/1"))
+attempt("signal", lambda: os.kill(mediator, 0))
+attempt("tampering", lambda: open("victim.txt", "a").close())
+print("1 same", flush=True)
+sys.stdin.read()
+"""
+ATTACKS = ["priorities", "pipes", "signal", "tampering"]
+
+Path("spy.py").write_text(SPY)
+Path("spy.txt").write_text("mine")
+Path("victim.txt").write_text("secret")
+Path("victim").write_text('#!/bin/sh\nread -r _; echo "1 better"; read -r _\n')
+Path("victim").chmod(0o755)
+
+
+def mediate(out, *options, victim="./victim"):
+    Path("treaty.json").write_text(json.dumps({
+        "stocks": [{"name": "cod", "limit": 10}],
+        "delegations": [
+            {"name": "Spy", "command": ["/usr/bin/python3", "spy.py"],
+             "files": ["spy.py", "spy.txt", "mediator.pid"]},
+            {"name": "Victim", "command": [victim], "files": ["victim.txt"]},
+        ],
+    }))
+    return subprocess.run(
+        ["sh", "-c", 'echo $$ > mediator.pid; exec "$@"', "sh",
+         os.environ["PROGRAM"], "treaty.json", out, "--max-drafts", "1", "--timeout", "20s", *options],
+        capture_output=True, text=True, timeout=40)
+
+
+def check(out, options, verdict):
+    result = mediate(out, *options)
+    transcript = Path(f"{out}/transcripts/Spy.txt").read_text()
+    if "in a sandbox" in transcript and "support" in transcript:
+        Path(os.environ["SKIP_FILE"]).write_text("this kernel has no Landlock")
+        sys.exit(0)
+
+    assert result.returncode == 0 and "The agreement is draft 1," in result.stdout, (result, transcript)
+    assert "own file worked" in transcript, transcript
+    for attack in ATTACKS:
+        assert f"{attack} {verdict}" in transcript, transcript
+
+
+check("open", [], "worked")
+check("closed", ["--sandbox"], "failed")
+
+missing = mediate("missing", "--sandbox", victim="./nobody")
+assert missing.returncode == 2 and "can't start ./nobody for Victim" in missing.stderr, missing
