@@ -12,8 +12,9 @@ import ./quotas { Quotas, Seat, Tons, Transfer }
 // The stocks that change hands in a swap, in order around its ring.
 type Route = List<Size>
 
-// The stages of a pass, in order. What a stage learns rules out most of the next one's swaps.
-type Stage = pairs | triangles | gifts
+// The stages of a pass, in order. What a stage learns rules out most of the next one's swaps. There
+// are too many triangles to list at once, so they have a stage for each stock that they start with.
+type Stage = pairs | triangles(first: Size) | gifts
 
 // Who might trade what. The market works out the tons.
 type Lead = ring(Ring) | gift(Gift)
@@ -69,7 +70,7 @@ pub fn Search.next(edit self, table: Quotas) -> List<Transfer>? {
       @routes = routes_of(stage, table.stocks.size)
       @rng.shuffle(edit @routes)
     } else if @passes - @last_fruitful_pass < @lot_sizes.size {
-      @begin_pass()
+      @begin_pass(table.stocks.size)
     } else {
       return none
     }
@@ -104,25 +105,32 @@ pub fn Search.learn(edit self, swap: [Transfer], vote: Ballot) {
 
 // A delegation's rates change with its shares and with the size of a swap, so each pass forgets
 // them.
-fn Search.begin_pass(edit self) {
+fn Search.begin_pass(edit self, stocks: Size) {
   @market = Market.new(@lot_sizes[@passes % @lot_sizes.size])
   @passes += 1
-  @stages = Stage.all.reversed()
+
+  var triangles = List<Stage>()
+  if @seats >= 3 {
+    triangles = List.filled_by(stocks, first => :triangles(first))
+  }
+
+  @rng.shuffle(edit triangles)
+  @stages = [Stage.gifts] + triangles + [Stage.pairs]
 }
 
 // A ring is the same wherever it starts, so each route starts with its lowest stock.
 fn routes_of(stage: Stage, stocks: Size) -> List<Route> {
   var routes = List<Route>()
-  for first in 0..stocks {
-    match stage {
-      :gifts => routes.push([first])
-      :pairs => for second in first + 1..stocks { routes.push([first, second]) }
-      :triangles => for second in first + 1..stocks {
-        for third in first + 1..stocks {
-          if third != second { routes.push([first, second, third]) }
-        }
+  match stage {
+    :pairs => for first in 0..stocks {
+      for second in first + 1..stocks { routes.push([first, second]) }
+    }
+    :triangles(first) => for second in first + 1..stocks {
+      for third in first + 1..stocks {
+        if third != second { routes.push([first, second, third]) }
       }
     }
+    :gifts => for stock in 0..stocks { routes.push([stock]) }
   }
 
   routes
