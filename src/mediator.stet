@@ -86,6 +86,15 @@ fn Mediator.negotiate(edit self) -> Ending {
 }
 
 fn Mediator.put_to_vote(edit self, swap: [Transfer]) -> Ballot {
+  // The programs are asked about the very draft that is being voted on, and are sent nothing else.
+  claim before protocol.question_line(_, number, _, proposed) {
+    last Talks.propose returned draft and number == draft.ballot.draft and proposed == draft.quotas
+  }
+
+  claim before Programs.broadcast(_, line) {
+    last protocol.question_line returned question and line == question
+  }
+
   draft = @talks.propose(swap)
   @transcripts.announce(report.proposal(@terms, draft.ballot.draft, swap))
   question = protocol.question_line(@terms, draft.ballot.draft, @talks.agreement(), draft.quotas)

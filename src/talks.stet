@@ -24,7 +24,9 @@ pub type Talks {
       and draft.ballot.answers.size == @seats
       and draft.ballot.has_consent()
   }
-  // No two drafts have the same number.
+  // The limits and the seats are fixed for the whole of the talks.
+  claim every method { @opening == old @opening and @seats == old @seats }
+  // A draft's number is never used again.
   claim every method { @drafts >= old @drafts }
 
 pub fn Talks.new(opening: Quotas, seats: Size) -> Talks {
