@@ -14,7 +14,7 @@ with open(sys.argv[1]) as file:
 
 def score(table):
     return sum(want["value"] * min(table[stock][me], want["most"])
-               for stock, want in priorities.items())
+               for stock, want in priorities.items() if stock in table)
 
 
 for line in sys.stdin:
