@@ -15,3 +15,24 @@
 4. No other delegation is shown my answers, on its pipe or in its transcript.
 5. The talks end with the last draft that everybody accepted, however they end.
 6. No delegation's program can hang the mediator, or outlive it.
+
+## Other rules
+- A vote closes once everybody has answered, or at the timeout. An objection doesn't close it early.
+- A delegation's first answer stands, except that it can still say worse until the vote closes.
+- A reply needs its newline. A line of over 4 KiB is dropped.
+- A reply about a draft that hasn't been proposed yet is ignored, and isn't kept for later.
+- A swap that meets with silence is proposed once more, under a new number.
+- The first draft's timeout includes the time that a program takes to start.
+- A program that exits, closes its input or leaves 16 MiB of it unread ends the talks, once the open
+  vote has closed. An answer that it gave before then counts.
+- Only the operator is told why the talks ended, on standard error.
+- At the end a program has a second to exit, and another after SIGTERM. Then it's killed, along with
+  every process that it started.
+- A transcript keeps up to 8 KiB of notes on its program's stray output for each draft.
+- The records are saved only after every program has ended, so SIGKILL or a power cut loses them.
+  Only the operator's user can read the transcripts.
+- A folder that has the records of earlier talks, or that another mediator is using, is refused.
+- A treaty needs a stock and two delegations. Names have to differ by more than case. A delegation's
+  name is a file name, so it has no slash, no leading dot and at most 200 bytes.
+- In an even opening, the first delegations each get one of the tons left over. A delegation that an
+  `opening` leaves out starts with none of that stock.
