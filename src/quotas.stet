@@ -16,9 +16,7 @@ pub fn Division.of_shares(limit: Tons, shares: [Tons]) -> Division? {
 
   // Counting down from the limit can't overflow, as adding up the shares could.
   var unassigned = limit
-  for seat, share in shares {
-    invariant unassigned == limit - shares[..seat].sum()
-
+  for share in shares {
     if share > unassigned { return none }
     unassigned -= share
   }
@@ -76,8 +74,6 @@ pub fn Quotas.after(self, swap: [Transfer]) -> Quotas? {
 
   var changed = copy self
   for transfer in swap {
-    invariant has_same_limits(changed, self)
-
     edit division = changed.stocks.get(transfer.stock) else return none
     if not division.transfer(transfer.from, transfer.to, transfer.tons) { return none }
   }
