@@ -3,6 +3,7 @@ import exec
 import json
 import tasks
 import server/scenarios { CommandResult, read_file, run_command, start_command, write_file }
+import ./model { Move, Round }
 import ./protocol { Question }
 
 // Answers each question. North prefers cod, and South prefers ling.
@@ -25,8 +26,47 @@ fn say(line: Str) {
   io.write_stdout("{line}\n") catch _ {}
 }
 
+// Makes the moves that its arguments name, and copies all of its input to the file NAME.sent.
+fn follow_script() -> u8 {
+  me = Env.get("DELEGATION") else panic("the mediator names each delegation")
+  moves = Env.args().map(word => Move.from_name(word) else panic("that's no move"))
+  var draft = 0
+  io.each_stdin_line(line => {
+    io.append_lines("./{me}.sent", line + "\n")
+    draft += 1
+    make_move(moves[draft - 1], draft)
+  }) catch _ {
+    return 1
+  }
+
+  0
+}
+
+fn make_move(move: Move, draft: Int) {
+  match move {
+    :better | :same | :worse => say("{draft} {move.name}")
+    :silent => {}
+    :late => say("{draft - 1} better")
+    :early => say("{draft + 1} better")
+    :logs => io.print_error("{draft} better")
+    :quits => {
+      io.write_stdout("{draft} better") catch _ {}
+      tasks.quit(7)
+    }
+    :withdraws => say("{draft} better\n{draft} worse")
+    :relents => say("{draft} worse\n{draft} better")
+    :chatters => say("hmm\n{draft} same")
+    :rambles => say("{"x".repeat(5000)}\n{draft} better")
+    :dawdles => {
+      _ = tasks.sleep(4900ms)
+      say("{draft} better")
+    }
+  }
+}
+
 fn delegate(program: Str) -> u8 {
   match program {
+    "scripted" => follow_script()
     "honest" => answer_each((draft, answer) => say("{draft} {answer}"))
     "silent" => answer_each((_, _) => {})
     // Consents to everything, but each time just after the next draft has gone out.
@@ -255,4 +295,64 @@ test "a signal ends the talks with what was adopted, and saves the records" with
     expect transcript("North").contains("You said better. Not adopted.")
     expect transcript("South").contains("Your program had to be stopped.")
   })
+}
+
+// Holds whole talks, and compares all that anybody gets with what the model says.
+fn check_against_model(rounds: [Round], patience: Int, seed: u64 = 1) {
+  expected = model.predict(rounds, patience, seed)
+  scenarios.run(main, autostart: false, other_programs: delegate, () => {
+    write_file("treaty.json", model.treaty_for(rounds))
+    expect mediate("--max-drafts {rounds.size} --patience {patience} --seed {seed}")
+      == CommandResult {
+        exit_code: expected.exit_code,
+        stdout: expected.printed,
+        stderr: expected.told_to_operator,
+      }
+
+    expect saved_agreement() == expected.saved
+    for seat, name in model.names {
+      expect read_file("{name}.sent") == expected.questions
+      expect transcript(name) == expected.transcripts[seat]
+    }
+  })
+}
+
+// Everybody consents, except that one seat makes this move.
+fn round_with(seat: Int, move: Move) -> Round {
+  var round: Round = [:better, :same, :better]
+  round[seat] = move
+  round
+}
+
+test "whatever one program keeps doing, the others learn only each draft's fate" with scenarios {
+  (seat, move) = (each(0..3), each(Move.all))
+  moves = [Move.better, move, move, Move.better, move, move, move, Move.better]
+  check_against_model(moves.map(next => round_with(seat, next)), patience: 3)
+}
+
+test "any answer restores the patience that silence has used up" with scenarios {
+  answer = each(Move.better, Move.same, Move.worse)
+  moves = [Move.silent, answer, Move.silent, answer, Move.silent, answer]
+  check_against_model(moves.map(move => round_with(1, move)), patience: 2)
+}
+
+test "each program has its own count of missed drafts" with scenarios {
+  check_against_model([0, 1, 2, 0, 1, 1, 2].map(seat => round_with(seat, :silent)), patience: 2)
+}
+
+// Three random moves would seldom adopt a draft.
+type Plan = all_consent | one_moves(OneOfThree, Move) | all_move(Round)
+type OneOfThree = Int where 0 <= it < 3
+type Plans = List<Plan> where 1 <= it.size <= 12
+type Patience = Int where 1 <= it <= 4
+
+test "whole talks go as the model says" (plans: Plans, patience: Patience, seed: u64)
+    with scenarios {
+  rounds = plans.map(plan => match plan {
+    :all_consent => round_with(0, :better)
+    :one_moves(seat, move) => round_with(seat, move)
+    :all_move(round) => round
+  })
+
+  check_against_model(rounds, patience, seed)
 }

@@ -1,0 +1,189 @@
+// A plain model of whole talks, written from README.md and NOTES.md. Given what each program does
+// at each draft, it works out every byte that the mediator should send, save and print.
+//
+// It asks the real search which swap comes next, since the spec leaves that open. It shares no
+// other logic or wording with the mediator.
+import ./ballot { Answer, Ballot, Reply }
+import ./quotas { Division, Quotas, Tons, Transfer }
+import ./search { Search }
+
+pub const names: List<Text> = ["Ann", "Bob", "Cy"]
+const stock_names: List<Text> = ["cod", "ling"]
+const limits = [100, 62]
+const opening_shares: Shares = [[34, 33, 33], [21, 21, 20]]
+
+// Tons, by stock and then by seat.
+type Shares = List<List<Int>>
+
+// What a program may do when it's sent a draft, and the answer that this amounts to.
+pub table Move | answer: Answer? {
+  better       | :better
+  same         | :same
+  worse        | :worse
+  silent       | none
+  late         | none     // It consents to the previous draft.
+  early        | none     // It consents to the next draft.
+  logs         | none     // It consents on standard error.
+  quits        | none     // It exits before the newline of its consent.
+  withdraws    | :worse   // It says better, and then worse.
+  relents      | :worse   // It says worse, and then better.
+  chatters     | :same    // It first writes a line that isn't a reply.
+  rambles      | :better  // It first writes a line that's too long.
+  dawdles      | :better  // It answers just before the timeout.
+}
+
+// Each seat's move at one draft.
+pub type Round = [Move; 3]
+
+pub data Expected {
+  // All that each program is sent.
+  questions: Text = "",
+  transcripts: List<Text>,
+  // agreement.json, without its white space.
+  saved: Text = "",
+  printed: Text = "",
+  told_to_operator: Text = "",
+  exit_code: Int = 0,
+}
+
+// The talks are limited to one draft for each round.
+pub fn predict(rounds: [Round], patience: Int, seed: u64) -> Expected {
+  var expected = Expected { transcripts: names.map(name => "Transcript for {name}\n") }
+  var shares = copy opening_shares, adopted: Int? = none, drafts = 0
+  var swaps = Search.new(as_quotas(shares), 3, seed)
+  expected.add_to_all("\nThe opening table\n\n{table_text(shares)}")
+
+  while drafts < rounds.size and absence(rounds[..drafts], patience) is none {
+    moves = rounds[drafts]
+    drafts += 1
+    swap = swaps.next(as_quotas(shares)) else panic("these talks are too short to settle")
+    var proposed = copy shares
+    expected.add_to_all("\nDraft {drafts}\n")
+    for Transfer { stock, from, to, tons } in swap {
+      proposed[stock][from] -= tons
+      proposed[stock][to] += tons
+      expected.add_to_all("  {names[from]} gives {names[to]} {tons} t of {stock_names[stock]}.\n")
+    }
+
+    expected.questions.add(
+      `{"draft":`
+        + "{drafts}"
+        + `,"current":`
+        + shares_json(shares)
+        + `,"proposed":`
+        + shares_json(proposed)
+        + "}\n"
+    )
+
+    is_adopted = moves.all(move => move.answer is some(:better | :same))
+      and moves.any(move => move.answer == :better)
+    var vote = Ballot.new(drafts, 3)
+    for seat, move in moves {
+      expected.transcripts[seat].add(own_lines(move, drafts, is_adopted))
+      if move.answer is some(answer) { _ = vote.hear(seat, Reply { draft: drafts, answer }) }
+    }
+
+    swaps.learn(swap, vote)
+    if is_adopted { (shares, adopted) = (proposed, drafts) }
+  }
+
+  expected.add_to_all("\nThe talks ended.\n")
+  for seat in 0..3 {
+    if rounds[drafts - 1][seat] is not :quits {
+      expected.transcripts[seat].add("  Your program exited with code 0.\n")
+    }
+  }
+
+  heading = match adopted {
+    some(draft) => "The agreement is draft {draft}, the last that everybody accepted."
+    none => "No draft was adopted. The opening table stands, and nobody voted on it."
+  }
+
+  expected.printed = "{heading}\n\n{table_text(shares)}"
+  expected.add_to_all("\n{expected.printed}")
+  number = adopted.map(draft => "{draft}") else "null"
+  expected.saved = `{"draft":` + number + `,"shares":` + shares_json(shares) + "}"
+
+  broken_off = absence(rounds[..drafts], patience)
+  reason = broken_off else "that's the limit, which --max-drafts can raise"
+  expected.told_to_operator =
+    "mediator: the talks ended after {drafts.with_noun("draft", "drafts")}: {reason}\n"
+  expected.exit_code = if broken_off is none { 0 } else { 1 }
+  expected
+}
+
+fn Expected.add_to_all(edit self, text: Str) {
+  for edit transcript in @transcripts { transcript.add(text) }
+}
+
+// Says why the talks can't go on after these rounds, if they can't.
+fn absence(rounds: [Round], patience: Int) -> Text? {
+  latest = try rounds.last()
+  if latest.find(:quits) is some(seat) { return "the program of {names[seat]} exited with code 7" }
+  if rounds.size < patience { return none }
+  for seat, name in names {
+    if rounds.last_items(patience).all(moves => moves[seat].answer is none) {
+      return "the program of {name} left {patience.with_noun("draft", "drafts")} in a row unanswered"
+    }
+  }
+
+  none
+}
+
+// The only part of a transcript that differs between delegations. It's given nobody else's move.
+fn own_lines(move: Move, draft: Int, is_adopted: Bool) -> Text {
+  notes: List<Text> = match move {
+    :better | :same | :worse | :silent | :withdraws | :dawdles => []
+    :late => ["wrote \"{draft - 1} better\", which came too late to count"]
+    :early => ["wrote \"{draft + 1} better\", which is about a draft that hadn't been proposed"]
+    :logs => ["logged \"{draft} better\""]
+    :quits => ["wrote \"{draft} better\", which isn't a whole reply", "exited with code 7"]
+    :relents => ["wrote \"{draft} better\", which came after its first answer"]
+    :chatters => ["wrote \"hmm\", which isn't a whole reply"]
+    :rambles => ["wrote a line that was too long to keep"]
+  }
+
+  said = move.answer.map(answer => "You said {answer.name}.") else "You gave no answer."
+  fate = if is_adopted { "Adopted." } else { "Not adopted." }
+  notes.map(note => "  Your program {note}.\n").join("") + "  {said} {fate}\n"
+}
+
+fn table_text(shares: Shares) -> Text {
+  var text = "Tons   cod  ling\n"
+  for seat, name in names { text.add(row_text(name, shares[0][seat], shares[1][seat])) }
+  text + row_text("Limit", limits[0], limits[1])
+}
+
+fn row_text(label: Str, cod: Int, ling: Int) -> Text {
+  label.pad_end(5) + "{cod}".pad_start(5) + "{ling}".pad_start(6) + "\n"
+}
+
+fn shares_json(shares: Shares) -> Text {
+  stocks = List.filled_by(2, stock => {
+    entries = List.filled_by(3, seat => "\"{names[seat]}\":{shares[stock][seat]}")
+    "\"{stock_names[stock]}\":\{{entries.join(",")}}"
+  })
+
+  "\{{stocks.join(",")}}"
+}
+
+fn as_quotas(shares: Shares) -> Quotas {
+  Quotas {
+    stocks: List.filled_by(2, stock => {
+      Division.of_shares(limits[stock], shares[stock].map(tons => Tons(tons)))
+        else panic("a swap keeps the total")
+    }),
+  }
+}
+
+// Each delegation's program is `scripted`, and its arguments are its moves.
+pub fn treaty_for(rounds: [Round]) -> Text {
+  delegations = List.filled_by(3, seat => {
+    moves = rounds.map(round => "\"{round[seat].name}\"").join(",")
+    `{"name":"` + names[seat] + `","command":["scripted",` + moves + "]}"
+  })
+
+  `{"stocks":[{"name":"cod","limit":100},{"name":"ling","limit":62}],"delegations":[`
+    + delegations.join(",")
+    + "]}"
+}
