@@ -2,6 +2,7 @@
 import exec
 import json
 import tasks
+import unix
 import server/scenarios { CommandResult, read_file, run_command, start_command, write_file }
 import ./model { Move, Round }
 import ./protocol { Question }
@@ -86,6 +87,14 @@ fn delegate(program: Str) -> u8 {
     "contrary" => answer_each((draft, _) => say("{draft} worse"))
     "two_faced" => answer_each((draft, _) => say("{draft} better\n{draft} worse"))
     "agreeable" => answer_each((draft, _) => say("{draft} better"))
+    "deaf" => {
+      _ = tasks.sleep(24h)
+      0
+    }
+    "skims" => {
+      _ = io.read_stdin() catch _ { return 1 }
+      0
+    }
     "quitter" => answer_each((draft, answer) => {
       if draft == 2 { tasks.quit(7) }
       say("{draft} {answer}")
@@ -252,6 +261,21 @@ test "a transcript is the same whether another delegation objected or was silent
   })
 }
 
+test "only the operator is told that a program stopped reading" with scenarios {
+  with_programs("skims", "deaf", () => {
+    // With this name, the fourth question no longer fits in the 16 MiB that may go unread.
+    stock = "c".repeat(2_500_000)
+    write_file("treaty.json", treaty_with("skims", "deaf").replace("cod", stock))
+    result = mediate()
+    expect result.exit_code == 1
+    expect result.stderr.ends_with("4 drafts: the program of South stopped reading its input\n")
+
+    write_file("treaty.json", treaty_with("skims", "skims").replace("cod", stock))
+    expect mediate("--max-drafts 4", "again").exit_code == 0
+    expect transcript("North") == transcript("North", "again")
+  })
+}
+
 test "a late answer is in its own transcript" with scenarios {
   with_programs("honest", "slow_start", () => {
     _ = mediate()
@@ -284,12 +308,24 @@ test "whatever fails, the records are whole or the exit code says so" with scena
   })
 }
 
+test "if the records can't be saved, the agreement is still printed" with scenarios {
+  with_programs("honest", "slow_start", () => {
+    process = start_command("treaty.json out")
+    expect process.wait_for_exit(1s) is none
+    scenarios.set_disk_fault(:full)
+    expect process.wait_for_exit(1m) == 3
+    expect process.stdout().ends_with(best_table)
+    expect process.stderr().starts_with("mediator: can't save the records: ")
+  })
+}
+
 test "a signal ends the talks with what was adopted, and saves the records" with scenarios {
+  (signal, exit_code) = each((unix.SignalKind.int, 130), (:term, 143), (:hup, 129))
   with_programs("agreeable", "hangs", () => {
     process = start_command("treaty.json out --timeout 1h")
     expect process.wait_for_exit(1m) is none
-    process.signal(:int)
-    expect process.wait_for_exit(5s) == 130
+    process.signal(signal)
+    expect process.wait_for_exit(5s) == exit_code
     expect process.stdout().ends_with(best_table) and process.stderr().contains("interrupted")
     expect saved_agreement().starts_with(`{"draft":1,`)
     expect transcript("North").contains("You said better. Not adopted.")

@@ -68,6 +68,46 @@ seat 'trap "" TERM; setsid sleep 60 & echo $! > pid; read -r _; echo 1 worse; sl
 mediate 0 --max-drafts 1
 has_ended || fail 'a process outlived the mediator'
 
+# A program that stops itself can't hold up the mediator, or outlive it.
+seat 'echo $$ > pid; read -r _; kill -STOP $$'
+mediate 1 --timeout 1s --patience 1
+expect_text errors 'the program of B left 1 draft in a row unanswered'
+has_ended || fail 'a stopped program outlived the mediator'
+
+# Nor can a process that keeps the pipes of a program that has exited.
+seat 'read -r _; setsid sleep 60 & echo $! > pid; exit 3'
+mediate 1 --timeout 1h
+expect_text errors 'the program of B exited with code 3'
+has_ended || fail 'a process that kept the pipes outlived the mediator'
+
+# A program that closes its input ends the talks. That's noticed as the draft after the one that it
+# missed goes out, and the other delegation can't tell it from an objection to that draft.
+seat 'read -r _; exec <&-; echo 1 better; exec sleep 60'
+mediate 1 --timeout 3s
+expect_text errors 'after 3 drafts: the program of B stopped reading its input'
+expect_text printed 'The agreement is draft 1,'
+mv out/transcripts/A.txt beside-deaf.txt
+seat 'read -r _; echo 1 better; read -r _; read -r _; echo 3 worse; read -r _'
+mediate 0 --timeout 3s --max-drafts 3
+cmp beside-deaf.txt out/transcripts/A.txt || fail "A's transcript shows what B did"
+
+# If one program can't be started, the one before it isn't left running.
+seat ''
+cat > talks/treaty.json <<'END'
+{"stocks": [{"name": "cod", "limit": 10}],
+ "delegations": [{"name": "A", "command": ["sleep", "60"]}, {"name": "B", "command": ["./nobody"]}]}
+END
+mediate 2
+expect_text errors "can't start ./nobody for B"
+eventually '! readlink /proc/[0-9]*/cwd 2> /dev/null | grep -qxF "$(pwd -P)/talks"'
+
+# If the agreement can't be printed, it's still saved.
+seat 'exec ./agreeable'
+code=0
+timeout 30 "$PROGRAM" talks/treaty.json out --max-drafts 1 > /dev/full 2> errors || code=$?
+[ "$code" = 3 ] || fail "expected exit code 3 for lost output, but got $code"
+expect_text out/agreement.json '"draft": 1,'
+
 # Starts the mediator with a program that accepts one draft, and then hangs.
 start_and_hang() {
   seat "read -r _; echo 1 better; read -r _; echo \$\$ > pid; exec $1"
