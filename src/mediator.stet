@@ -4,7 +4,7 @@ import tasks
 import ./ballot { Ballot }
 import ./programs { Event, Programs }
 import ./protocol
-import ./quotas { Seat, Transfer }
+import ./quotas { Seat, Transfer, differs_by }
 import ./report
 import ./search { Search }
 import ./talks { Talks }
@@ -89,6 +89,18 @@ fn Mediator.put_to_vote(edit self, swap: [Transfer]) -> Ballot {
   // The programs are asked about the very draft that is being voted on, and are sent nothing else.
   claim before protocol.question_line(_, number, _, proposed) {
     last Talks.propose returned draft and number == draft.ballot.draft and proposed == draft.quotas
+  }
+
+  // They compare it with the table in force, from which it differs by just this swap.
+  claim before protocol.question_line(terms, _, current, proposed) {
+    identical(terms, old @terms)
+      and current == (old @talks).agreement()
+      and differs_by(proposed, current, swap)
+  }
+
+  // The transcripts word the same swap, under the same number.
+  claim before report.proposal(terms, number, worded) {
+    identical(terms, old @terms) and worded == swap and number == old @talks.drafts + 1
   }
 
   claim before Programs.broadcast(_, line) {

@@ -45,9 +45,30 @@ pub fn Division.even(limit: Tons, seats: Size) -> Division {
 // `stock` is a position in the treaty's list of stocks.
 pub data Transfer { stock: Size, from: Seat, to: Seat, tons: Tons }
 
+// The tons of a stock that a seat gets in a swap, less those that it gives.
+pub spec fn net_gain(swap: [Transfer], stock: Int, seat: Int) -> Int {
+  swap.sum(transfer => if transfer.stock == stock and transfer.to == seat {
+    transfer.tons
+  } else {
+    0
+  })
+    - swap.sum(transfer => if transfer.stock == stock and transfer.from == seat {
+      transfer.tons
+    } else {
+      0
+    })
+}
+
 // Returns false, and changes nothing, if a seat doesn't exist or the giver has too little.
 fn Division.transfer(edit self, from: Seat, to: Seat, tons: Tons) -> Bool {
   claim @limit == old @limit and @shares.size == old @shares.size
+  claim result == (from < @shares.size and to < @shares.size and tons <= old @shares[from])
+  claim every seat in 0..@shares.size {
+    @shares[seat]
+      == old @shares[seat]
+        + (if result and seat == to { tons } else { 0 })
+        - (if result and seat == from { tons } else { 0 })
+  }
 
   if from >= @shares.size or to >= @shares.size or @shares[from] < tons { return false }
   @shares[from] -= tons
@@ -68,12 +89,25 @@ pub spec fn has_same_limits(a: Quotas, b: Quotas) -> Bool {
   }
 }
 
+// Whether one table differs from an earlier one by just the tons that the swap names.
+pub spec fn differs_by(later: Quotas, earlier: Quotas, swap: [Transfer]) -> Bool {
+  has_same_limits(later, earlier) and every stock in 0..earlier.stocks.size {
+    every seat in 0..earlier.stocks[stock].shares.size {
+      later.stocks[stock].shares[seat]
+        == earlier.stocks[stock].shares[seat] + net_gain(swap, stock, seat)
+    }
+  }
+}
+
 // Returns the table that results from the transfers, or none if one of them can't be made.
 pub fn Quotas.after(self, swap: [Transfer]) -> Quotas? {
   claim if result is some(changed) { has_same_limits(changed, self) }
+  claim if result is some(changed) { differs_by(changed, self, swap) }
 
   var changed = copy self
-  for transfer in swap {
+  for at, transfer in swap {
+    invariant differs_by(changed, self, swap[..at])
+
     edit division = changed.stocks.get(transfer.stock) else return none
     if not division.transfer(transfer.from, transfer.to, transfer.tons) { return none }
   }

@@ -1,9 +1,10 @@
 // The state of the talks: the table in force, and the draft that is being voted on. This is the
 // only place where a draft can be adopted, so the search that proposes swaps needs no proof.
 import ./ballot { Ballot, Heard, Hearing, Reply }
-import ./quotas { Quotas, Seat, Transfer, has_same_limits }
+import ./quotas { Quotas, Seat, Transfer, differs_by, has_same_limits }
 
-pub data Draft { quotas: Quotas, ballot: Ballot }
+// `quotas` is the table in force, with the swap made.
+pub data Draft { swap: List<Transfer>, quotas: Quotas, ballot: Ballot }
 
 pub type Talks {
   pub readonly seats: Size,
@@ -48,10 +49,11 @@ pub fn Talks.propose(edit self, swap: [Transfer]) -> Draft {
   require @open is none
   claim @drafts == old @drafts + 1 and identical(@last_adopted, old @last_adopted)
   claim @open is some(draft) and identical(draft, result) and draft.ballot.heard.is_empty()
+  claim result.swap == swap and differs_by(result.quotas, @agreement(), swap)
 
   proposed = @agreement().after(swap) else panic("a swap only moves tons that its givers hold")
   @drafts += 1
-  draft = Draft { quotas: proposed, ballot: Ballot.new(@drafts, @seats) }
+  draft = Draft { swap: copy swap, quotas: proposed, ballot: Ballot.new(@drafts, @seats) }
   @open = draft
   draft
 }
