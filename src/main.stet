@@ -3,6 +3,7 @@
 // Shuttles draft quota tables among the delegations' programs, and prints the last one that they
 // all accepted.
 import cli
+import exec
 import io
 import sockets
 import system
@@ -39,6 +40,22 @@ table Exit     | code: u8 {
   cannot_begin | 2
   output_lost  | 3
 }
+
+// What's printed and saved is the outcome of the talks, and there's no other way to print or save.
+claim before io.write_stdout(printed) {
+  any mediator.mediate(terms, _, _) returned outcome {
+    printed == report.conclusion(terms, outcome.talks.conclusion()).bytes
+  }
+}
+
+claim before Records.save(_, named, saved) {
+  any mediator.mediate(terms, _, _) returned outcome {
+    identical(named, terms) and identical(saved, outcome)
+  }
+}
+
+claim never uses Stdout except [io.write_stdout, cli.read, cli.report]
+claim never uses files except [files.read, Records.reserve, Records.save, exec.start, sandbox.enter]
 
 data CannotBegin { message: Text }
 
@@ -77,6 +94,10 @@ fn hold_talks(terms: Treaty, options: Options) -> Outcome {
 
 // Saves the outcome and prints it. Each is tried even if the other fails.
 fn publish(terms: Treaty, outcome: Outcome, out: Records) -> Exit {
+  // However the talks ended, both are tried, and the exit code says if either was lost.
+  claim Records.save.calls.size == 1 and io.write_stdout.calls.size == 1
+  claim (result is :output_lost) == (Records.save failed _ or io.write_stdout failed _)
+
   var exit: Exit = match outcome.ending {
     :settled | :out_of_drafts => :concluded
     :interrupted | :broken_off(_, _) => :broken_off
@@ -89,7 +110,7 @@ fn publish(terms: Treaty, outcome: Outcome, out: Records) -> Exit {
 
   drafts = outcome.talks.drafts.with_noun("draft", "drafts")
   tell_operator("the talks ended after {drafts}: {report.reason_for(terms, outcome.ending)}")
-  io.write_stdout(report.conclusion(terms, outcome.talks)) catch e {
+  io.write_stdout(report.conclusion(terms, outcome.talks.conclusion())) catch e {
     tell_operator("can't print the agreement: {e}")
     exit = :output_lost
   }
@@ -103,6 +124,8 @@ fn run(options: Options) -> Exit {
 
   // A signal ends the talks early, but their records are still saved.
   (exit, received) = sockets.until_signal([:int, :term, :hup], time_to_finish, () => {
+    claim if succeeds { publish called }
+
     outcome = hold_talks(terms, options)
     tasks.uncanceled(forever, () => publish(terms, outcome, out))
   })

@@ -39,6 +39,13 @@ type Mediator {
 
 // Runs the programs in `folder`, and holds the talks. Every program has ended when this returns.
 pub fn mediate(terms: Treaty, folder: Path, procedure: Procedure) -> Outcome {
+  // The outcome has every vote that was held, so none that adopted a draft is forgotten.
+  claim if succeeds {
+    result.talks.opening == terms.opening
+      and result.talks.seats == terms.delegations.size
+      and result.talks.closed.size == Talks.close_vote.calls.size
+  }
+
   seats = terms.delegations.size
   var mediator = Mediator {
     terms,
@@ -65,7 +72,7 @@ fn Mediator.adjourn(edit self) {
     }
   })
 
-  @transcripts.announce(report.conclusion(@terms, @talks))
+  @transcripts.announce(report.conclusion(@terms, @talks.conclusion()))
 }
 
 fn Mediator.negotiate(edit self) -> Ending {

@@ -5,6 +5,7 @@ import io
 import json { Json }
 import ./mediator { Outcome }
 import ./protocol { NamedShares }
+import ./talks { Conclusion }
 import ./treaty { Treaty }
 
 // `draft` is null if the opening table stands.
@@ -34,15 +35,41 @@ pub fn Records.reserve(folder: Path) -> Records {
 
 // The agreement is saved last, so a folder that has it has every transcript too.
 pub fn Records.save(self, terms: Treaty, outcome: Outcome) {
+  // Each transcript is saved under its own delegation's name, and none is left out.
+  claim before io.save_private(path, text) {
+    seat = io.save_private.calls.size
+    seat < terms.delegations.size
+      and seat < outcome.transcripts.by_seat.size
+      and path == @transcript_path(terms.delegations[seat].name)
+      and text == outcome.transcripts.by_seat[seat].text.bytes
+  }
+
+  claim before io.save(_, text, _) {
+    io.save_private.calls.size == terms.delegations.size
+      and io.save_private never failed
+      and text == agreement_text(terms, outcome.talks.conclusion()).bytes
+  }
+
+  claim if succeeds { io.save returned _ }
+  claim never uses files except [io.save, io.save_private]
+
   for seat, delegation in terms.delegations {
+    invariant io.save_private.calls.size == seat
+
     transcript = outcome.transcripts.by_seat[seat]
-    io.save_private("{@folder}/transcripts/{delegation.name}.txt", transcript.text)
+    io.save_private(@transcript_path(delegation.name), transcript.text)
   }
 
+  io.save("{@folder}/agreement.json", agreement_text(terms, outcome.talks.conclusion()))
+}
+
+fn Records.transcript_path(self, name: Str) -> Path { "{@folder}/transcripts/{name}.txt" }
+
+fn agreement_text(terms: Treaty, conclusion: Conclusion) -> Text {
   agreement = Agreement {
-    draft: outcome.talks.last_adopted?.ballot.draft,
-    shares: protocol.named_shares(terms, outcome.talks.agreement()),
+    draft: conclusion.draft,
+    shares: protocol.named_shares(terms, conclusion.quotas),
   }
 
-  io.save("{@folder}/agreement.json", json.pretty(json.encode(agreement)) + "\n")
+  json.pretty(json.encode(agreement)) + "\n"
 }

@@ -5,7 +5,7 @@ import unicode
 import ./ballot { Hearing }
 import ./mediator { Absence, Ending }
 import ./quotas { Quotas, Transfer }
-import ./talks { Talks }
+import ./talks { Conclusion }
 import ./treaty { Treaty }
 
 // Has a row for each delegation, and a column for each stock.
@@ -51,13 +51,13 @@ pub fn ignored_line(line: [u8], hearing: Hearing?) -> Text {
 pub fn quoted(line: [u8]) -> Text { "\"{printf.replace_control_chars(line.utf8_lossy())}\"" }
 
 // The table that the talks ended with, and which draft it was.
-pub fn conclusion(terms: Treaty, state: Talks) -> Text {
-  heading = match state.last_adopted {
-    some(draft) => "The agreement is draft {draft.ballot.draft}, the last that everybody accepted."
+pub fn conclusion(terms: Treaty, outcome: Conclusion) -> Text {
+  heading = match outcome.draft {
+    some(draft) => "The agreement is draft {draft}, the last that everybody accepted."
     none => "No draft was adopted. The opening table stands, and nobody voted on it."
   }
 
-  "{heading}\n\n{quota_table(terms, state.agreement())}"
+  "{heading}\n\n{quota_table(terms, outcome.quotas)}"
 }
 
 // This is for the operator alone, since it may name a delegation that fell silent.

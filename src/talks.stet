@@ -6,6 +6,10 @@ import ./quotas { Quotas, Seat, Transfer, differs_by, has_same_limits }
 // `quotas` is the table in force, with the swap made.
 pub data Draft { swap: List<Transfer>, quotas: Quotas, ballot: Ballot }
 
+// What the talks came to. `draft` is none if the opening table stands. It holds nobody's answer, so
+// anybody may be shown it.
+pub data Conclusion { draft: Int?, quotas: Quotas }
+
 pub type Talks {
   pub readonly seats: Size,
   pub readonly opening: Quotas,
@@ -13,7 +17,14 @@ pub type Talks {
   pub readonly drafts: Size = 0,
   pub readonly open: Draft? = none,
   pub readonly last_adopted: Draft? = none,
+  // Every draft whose vote has closed, in order.
+  pub readonly closed: ProofOnly<List<Draft>> = proof_only([]),
 }
+  claim @drafts == @closed.size + if @open is none { 0 } else { 1 }
+  claim every at, draft in @closed {
+    draft.ballot.draft == at + 1 and draft.ballot.answers.size == @seats
+  }
+  claim identical(@last_adopted, last_carried(@closed))
   claim if @open is some(draft) {
     has_same_limits(draft.quotas, @opening)
       and draft.ballot.answers.size == @seats
@@ -27,11 +38,19 @@ pub type Talks {
   }
   // The limits and the seats are fixed for the whole of the talks.
   claim every method { @opening == old @opening and @seats == old @seats }
+  // Only the close of a vote adds to the history, and nothing else changes it.
+  claim every method except [close_vote] { identical(@closed, old @closed) }
   // A draft's number is never used again.
   claim every method { @drafts >= old @drafts }
 
+spec fn last_carried(drafts: [Draft]) -> Draft? {
+  latest = drafts.last() else return none
+  if latest.ballot.is_carried() { latest } else { last_carried(drafts[..drafts.size - 1]) }
+}
+
 pub fn Talks.new(opening: Quotas, seats: Size) -> Talks {
   claim result.opening == opening and result.seats == seats and result.last_adopted is none
+  claim result.drafts == 0
 
   Talks { seats, opening }
 }
@@ -42,6 +61,23 @@ pub fn Talks.agreement(self) -> read Quotas {
   claim result == if @last_adopted is some(draft) { draft.quotas } else { @opening }
 
   if @last_adopted is some(draft) { draft.quotas } else { @opening }
+}
+
+pub fn Talks.conclusion(self) -> Conclusion {
+  // It's a draft that everybody consented to, under its own number, or else the opening table.
+  claim match result.draft {
+    some(number) => 1 <= number <= @closed.size
+      and @closed[number - 1].ballot.has_consent()
+      and result.quotas == @closed[number - 1].quotas
+    none => result.quotas == @opening
+  }
+
+  // No later draft was carried.
+  claim every draft in @closed {
+    if draft.ballot.is_carried() { draft.ballot.draft <= (result.draft else 0) }
+  }
+
+  Conclusion { draft: @last_adopted?.ballot.draft, quotas: @agreement() }
 }
 
 // Opens the vote on the table that this swap gives, and returns that draft.
@@ -86,10 +122,13 @@ pub fn Talks.yet_to_answer(self) -> List<Seat> {
 pub fn Talks.close_vote(edit self) -> Ballot {
   require @open is not none
   claim @open is none and @drafts == old @drafts
-  claim old @open is some(draft) and identical(result, draft.ballot)
+  claim old @open is some(draft)
+    and identical(result, draft.ballot)
+    and identical(@closed, old @closed + [draft])
   claim identical(@last_adopted, if result.is_carried() { old @open } else { old @last_adopted })
 
   draft = @open.take() else panic("a vote is open")
+  @closed = proof_only(@closed + [draft])
   if draft.ballot.is_carried() { @last_adopted = draft }
   draft.ballot
 }
