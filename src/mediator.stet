@@ -1,7 +1,8 @@
 // The loop that proposes drafts and collects the answers, until the talks end.
 import exec
 import tasks
-import ./ballot { Ballot }
+import ./ballot { Ballot, Hearing }
+import ./privacy { Happening, are_private }
 import ./programs { Event, Programs }
 import ./protocol
 import ./quotas { Seat, Transfer, differs_by }
@@ -24,7 +25,12 @@ pub type Absence = exited(exec.ExitStatus) | stopped_reading | silent(drafts: In
 
 pub type Ending = settled | out_of_drafts | interrupted | broken_off(Seat, Absence)
 
-pub data Outcome { talks: Talks, transcripts: Transcripts, ending: Ending }
+pub data Outcome {
+  talks: Talks,
+  transcripts: Transcripts,
+  ending: Ending,
+  history: ProofOnly<List<Happening>>,
+}
 
 type Mediator {
   terms: read Treaty,
@@ -35,7 +41,10 @@ type Mediator {
   // For each seat, how many drafts in a row it has left unanswered.
   silences: List<Int>,
   absences: Map<Seat, Absence> = Map(),
+  history: ProofOnly<List<Happening>> = proof_only([]),
 }
+  claim @talks.seats == @terms.delegations.size
+  claim are_private(@transcripts, @terms, @history)
 
 // Runs the programs in `folder`, and holds the talks. Every program has ended when this returns.
 pub fn mediate(terms: Treaty, folder: Path, procedure: Procedure) -> Outcome {
@@ -46,25 +55,34 @@ pub fn mediate(terms: Treaty, folder: Path, procedure: Procedure) -> Outcome {
       and result.talks.closed.size == Talks.close_vote.calls.size
   }
 
+  claim if succeeds { are_private(result.transcripts, terms, result.history) }
+
   seats = terms.delegations.size
+  var first_pages = Transcripts.new(terms.delegations.map(delegation => Text(delegation.name)))
+  first_pages.announce(report.opening(terms))
   var mediator = Mediator {
     terms,
     procedure,
     talks: Talks.new(terms.opening, seats),
-    transcripts: Transcripts.new(terms.delegations.map(delegation => Text(delegation.name))),
+    transcripts: first_pages,
     programs: Programs.start(terms.delegations, folder, procedure.is_sandboxed),
     silences: List.filled(seats, 0),
   }
 
-  mediator.transcripts.announce("The opening table\n\n{report.quota_table(terms, terms.opening)}")
   ending = mediator.negotiate()
   mediator.adjourn()
-  Outcome { talks: mediator.talks, transcripts: mediator.transcripts, ending }
+  Outcome {
+    talks: mediator.talks,
+    transcripts: mediator.transcripts,
+    ending,
+    history: mediator.history,
+  }
 }
 
 // The transcripts don't say why the talks ended, since that may be another delegation's silence.
 fn Mediator.adjourn(edit self) {
-  @transcripts.announce("The talks ended.\n")
+  @transcripts.announce(report.adjournment)
+  @history = proof_only(@history + [Happening.adjournment])
   @programs.dismiss()
   tasks.uncanceled(forever, () => {
     while not @programs.have_ended() {
@@ -72,7 +90,9 @@ fn Mediator.adjourn(edit self) {
     }
   })
 
-  @transcripts.announce(report.conclusion(@terms, @talks.conclusion()))
+  conclusion = @talks.conclusion()
+  @transcripts.announce(report.conclusion(@terms, conclusion))
+  @history = proof_only(@history + [Happening.conclusion(conclusion)])
 }
 
 fn Mediator.negotiate(edit self) -> Ending {
@@ -86,7 +106,6 @@ fn Mediator.negotiate(edit self) -> Ending {
     swap = swaps.next(@talks.agreement()) else return :settled
     if @talks.drafts >= @procedure.max_drafts { return :out_of_drafts }
     vote = @put_to_vote(swap)
-    @transcripts.record_vote(vote)
     @count_silences(vote)
     swaps.learn(swap, vote)
   }
@@ -116,6 +135,7 @@ fn Mediator.put_to_vote(edit self, swap: [Transfer]) -> Ballot {
 
   draft = @talks.propose(swap)
   @transcripts.announce(report.proposal(@terms, draft.ballot.draft, swap))
+  @history = proof_only(@history + [Happening.proposal(draft.ballot.draft, draft.swap)])
   question = protocol.question_line(@terms, draft.ballot.draft, @talks.agreement(), draft.quotas)
   for seat in @programs.broadcast(question) { @note_absence(seat, :stopped_reading) }
 
@@ -127,7 +147,10 @@ fn Mediator.put_to_vote(edit self, swap: [Transfer]) -> Ballot {
     for event in @programs.listen(time_left) { @handle(event) }
   }
 
-  @talks.close_vote()
+  vote = @talks.close_vote()
+  @transcripts.record_vote(vote)
+  @history = proof_only(@history + [Happening.vote(vote)])
+  vote
 }
 
 fn Mediator.expects_an_answer(self) -> Bool {
@@ -140,23 +163,16 @@ fn Mediator.handle(edit self, event: Event) {
   claim before Transcripts.note(_, seat, _) { seat == event.seat }
   claim Transcripts.announce never called
 
-  note = match event.activity {
-    :output(line) => {
-      hearing = protocol.parse_reply(line).map(reply => @talks.hear(event.seat, reply))
-      if hearing == :counted { return }  // It's recorded with the vote.
-      report.ignored_line(line, hearing)
-    }
-    :unfinished_output(line) => report.ignored_line(line, none)
-    :error_output(line) => "Your program logged {report.quoted(line)}."
-    :overlong_line => "Your program wrote a line that was too long to keep."
-    :exit(status) => {
-      // This says more than any absence that was noted before.
-      @absences[event.seat] = :exited(status)
-      "Your program {report.describe_exit(status)}."
-    }
+  var hearing: Hearing? = none
+  if event.activity is :output(line) and protocol.parse_reply(line) is some(reply) {
+    hearing = @talks.hear(event.seat, reply)
   }
 
-  @transcripts.note(event.seat, note)
+  // This says more than any absence that was noted before.
+  if event.activity is :exit(status) { @absences[event.seat] = :exited(status) }
+
+  if report.note(event.activity, hearing) is some(note) { @transcripts.note(event.seat, note) }
+  @history = proof_only(@history + [Happening.activity(event, hearing)])
 }
 
 fn Mediator.count_silences(edit self, vote: Ballot) {

@@ -4,12 +4,17 @@ import printf
 import unicode
 import ./ballot { Hearing }
 import ./mediator { Absence, Ending }
+import ./programs { Activity }
 import ./quotas { Quotas, Transfer }
 import ./talks { Conclusion }
 import ./treaty { Treaty }
 
+pub const adjournment = "The talks ended.\n"
+
+pub fn opening(terms: Treaty) -> Text { "The opening table\n\n{quota_table(terms, terms.opening)}" }
+
 // Has a row for each delegation, and a column for each stock.
-pub fn quota_table(terms: Treaty, table: Quotas) -> Text {
+fn quota_table(terms: Treaty, table: Quotas) -> Text {
   var rows: List<List<Text>> = [["Tons"] + terms.stock_names]
   for seat, delegation in terms.delegations {
     shares = table.stocks.map(division => division.shares[seat].with_commas())
@@ -35,8 +40,20 @@ pub fn proposal(terms: Treaty, draft: Int, swap: [Transfer]) -> Text {
   text
 }
 
+// Words what a program did, for its own transcript. An answer that counted gets no note, since it's
+// recorded with the vote.
+pub fn note(activity: Activity, hearing: Hearing?) -> Text? {
+  match activity {
+    :output(line) => if hearing == :counted { none } else { ignored_line(line, hearing) }
+    :unfinished_output(line) => ignored_line(line, none)
+    :error_output(line) => "Your program logged {quoted(line)}."
+    :overlong_line => "Your program wrote a line that was too long to keep."
+    :exit(status) => "Your program {describe_exit(status)}."
+  }
+}
+
 // Says why a line didn't count. `hearing` is none if the line wasn't a reply at all.
-pub fn ignored_line(line: [u8], hearing: Hearing?) -> Text {
+fn ignored_line(line: [u8], hearing: Hearing?) -> Text {
   why = match hearing {
     none => "isn't a whole reply"
     some(:late) => "came too late to count"
@@ -48,7 +65,7 @@ pub fn ignored_line(line: [u8], hearing: Hearing?) -> Text {
   "Your program wrote {quoted(line)}, which {why}."
 }
 
-pub fn quoted(line: [u8]) -> Text { "\"{printf.replace_control_chars(line.utf8_lossy())}\"" }
+fn quoted(line: [u8]) -> Text { "\"{printf.replace_control_chars(line.utf8_lossy())}\"" }
 
 // The table that the talks ended with, and which draft it was.
 pub fn conclusion(terms: Treaty, outcome: Conclusion) -> Text {
@@ -79,7 +96,7 @@ fn describe(absence: Absence) -> Text {
   }
 }
 
-pub fn describe_exit(status: exec.ExitStatus) -> Text {
+fn describe_exit(status: exec.ExitStatus) -> Text {
   match status {
     :exited(code) => "exited with code {code}"
     :killed(signal) => "was killed by signal {signal}"
