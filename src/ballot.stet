@@ -37,10 +37,21 @@ pub fn Ballot.new(draft: Size, seats: Size) -> Ballot {
   Ballot { draft, answers: List.filled(seats, none) }
 }
 
+// What becomes of a reply. The seat is told, so this mustn't depend on any other seat's answer.
+pub spec fn hearing_of(reply: Reply, draft: Int, own_answer: Answer?) -> Hearing {
+  if reply.draft != draft {
+    return if reply.draft < draft { :late } else { :premature }
+  }
+
+  if own_answer is none or reply.answer is :worse { :counted } else { :repeated }
+}
+
 // A seat's first answer stands, except that it can still object while the vote is open.
 pub fn Ballot.hear(edit self, seat: Seat, reply: Reply) -> Hearing {
   require seat < @answers.size
   claim @draft == old @draft and @answers.size == old @answers.size
+  claim result == hearing_of(reply, @draft, old @answers[seat])
+  claim @answers[seat] == if result is :counted { some(reply.answer) } else { old @answers[seat] }
   claim @heard == old @heard + [Heard { seat, reply }]
   claim if reply.draft != @draft { @answers == old @answers }
   claim if reply.draft == @draft and old @answers[seat] is none { @answers[seat] == reply.answer }

@@ -2,6 +2,7 @@
 //
 // Shuttles draft quota tables among the delegations' programs, and prints the last one that they
 // all accepted.
+import children
 import cli
 import exec
 import io
@@ -56,6 +57,9 @@ claim before Records.save(_, named, saved) {
 
 claim never uses Stdout except [io.write_stdout, cli.read, cli.report]
 claim never uses files except [files.read, Records.reserve, Records.save, exec.start, sandbox.enter]
+
+// Nothing reaches a program's pipe unless it's sent to them all.
+claim never uses children.Children.send except [programs.Programs.broadcast]
 
 data CannotBegin { message: Text }
 

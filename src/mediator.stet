@@ -1,8 +1,8 @@
 // The loop that proposes drafts and collects the answers, until the talks end.
 import exec
 import tasks
-import ./ballot { Ballot, Hearing }
-import ./privacy { Happening, are_private }
+import ./ballot { Ballot, Hearing, Reply }
+import ./privacy { Happening, activities, are_private, milestones, minutes }
 import ./programs { Event, Programs }
 import ./protocol
 import ./quotas { Seat, Transfer, differs_by }
@@ -45,6 +45,13 @@ type Mediator {
 }
   claim @talks.seats == @terms.delegations.size
   claim are_private(@transcripts, @terms, @history)
+  claim every method except [handle] {
+    activities(@history) == activities(old @history) + Mediator.handle.calls.size
+  }
+  claim every method {
+    @talks.closed.size == old @talks.closed.size + Talks.close_vote.calls.size
+      and @talks.drafts == old @talks.drafts + Programs.broadcast.calls.size
+  }
 
 // Runs the programs in `folder`, and holds the talks. Every program has ended when this returns.
 pub fn mediate(terms: Treaty, folder: Path, procedure: Procedure) -> Outcome {
@@ -55,7 +62,27 @@ pub fn mediate(terms: Treaty, folder: Path, procedure: Procedure) -> Outcome {
       and result.talks.closed.size == Talks.close_vote.calls.size
   }
 
+  // Each transcript is an account of what its own seat may know of the history, which has every
+  // draft and its vote, once and in order.
   claim if succeeds { are_private(result.transcripts, terms, result.history) }
+  claim if succeeds {
+    milestones(result.history)
+      == minutes(result.talks.closed)
+        + [Happening.adjournment, :conclusion(result.talks.conclusion())]
+  }
+
+  // The rest of the history, and every reply, is what the programs were heard to do.
+  claim if succeeds { activities(result.history) == Mediator.handle.calls.size }
+
+  claim before Mediator.handle(_, event) {
+    last Programs.listen returned events and events.has(event)
+  }
+
+  claim never uses Talks.hear except [Mediator.handle]
+
+  // The programs are sent one question for each draft, and nothing else.
+  claim if succeeds { Programs.broadcast.calls.size == result.talks.drafts }
+  claim never uses Programs.broadcast except [Mediator.put_to_vote]
 
   seats = terms.delegations.size
   var first_pages = Transcripts.new(terms.delegations.map(delegation => Text(delegation.name)))
@@ -81,13 +108,15 @@ pub fn mediate(terms: Treaty, folder: Path, procedure: Procedure) -> Outcome {
 
 // The transcripts don't say why the talks ended, since that may be another delegation's silence.
 fn Mediator.adjourn(edit self) {
+  claim identical(@talks.closed, old @talks.closed)
+  claim milestones(@history)
+    == milestones(old @history) + [Happening.adjournment, :conclusion(@talks.conclusion())]
+
   @transcripts.announce(report.adjournment)
   @history = proof_only(@history + [Happening.adjournment])
   @programs.dismiss()
   tasks.uncanceled(forever, () => {
-    while not @programs.have_ended() {
-      for event in @programs.listen(forever) { @handle(event) }
-    }
+    while not @programs.have_ended() { @listen(forever) }
   })
 
   conclusion = @talks.conclusion()
@@ -96,6 +125,10 @@ fn Mediator.adjourn(edit self) {
 }
 
 fn Mediator.negotiate(edit self) -> Ending {
+  claim if milestones(old @history) == minutes(old @talks.closed) {
+    milestones(@history) == minutes(@talks.closed)
+  }
+
   var swaps = Search.new(@terms.opening, @talks.seats, @procedure.seed)
   loop {
     if tasks.is_canceled() { return :interrupted }
@@ -133,6 +166,15 @@ fn Mediator.put_to_vote(edit self, swap: [Transfer]) -> Ballot {
     last protocol.question_line returned question and line == question
   }
 
+  claim @talks.closed.last() is some(held)
+    and identical(@talks.closed, old @talks.closed + [held])
+    and identical(result, held.ballot)
+    and held.swap == swap
+    and differs_by(held.quotas, (old @talks).agreement(), swap)
+
+  claim milestones(@history)
+    == milestones(old @history) + [Happening.proposal(result.draft, copy swap), :vote(result)]
+
   draft = @talks.propose(swap)
   @transcripts.announce(report.proposal(@terms, draft.ballot.draft, swap))
   @history = proof_only(@history + [Happening.proposal(draft.ballot.draft, draft.swap)])
@@ -142,9 +184,13 @@ fn Mediator.put_to_vote(edit self, swap: [Transfer]) -> Ballot {
   // An objection doesn't end the vote early, since the others could tell that from the timing.
   deadline = Clock.monotonic() + @procedure.timeout
   while @expects_an_answer() and not tasks.is_canceled() {
+    invariant @talks.open is some(open) and open.swap == swap and open.quotas == draft.quotas
+    invariant milestones(@history)
+      == milestones(old @history) + [Happening.proposal(draft.ballot.draft, draft.swap)]
+
     time_left = deadline - Clock.monotonic()
     if time_left <= 0s { break }
-    for event in @programs.listen(time_left) { @handle(event) }
+    @listen(time_left)
   }
 
   vote = @talks.close_vote()
@@ -153,8 +199,20 @@ fn Mediator.put_to_vote(edit self, swap: [Transfer]) -> Ballot {
   vote
 }
 
+fn Mediator.listen(edit self, time_limit: Duration) {
+  claim milestones(@history) == milestones(old @history)
+  claim @talks.open?.swap == (old @talks).open?.swap
+    and @talks.open?.quotas == (old @talks).open?.quotas
+
+  for event in @programs.listen(time_limit) { @handle(event) }
+}
+
 fn Mediator.expects_an_answer(self) -> Bool {
   @talks.yet_to_answer().any(seat => not @absences.has(seat))
+}
+
+spec fn reply_in(event: Event) -> Reply? {
+  if event.activity is :output(line) { protocol.parse_reply(line) } else { none }
 }
 
 fn Mediator.handle(edit self, event: Event) {
@@ -162,6 +220,17 @@ fn Mediator.handle(edit self, event: Event) {
   claim before Talks.hear(_, seat, _) { seat == event.seat }
   claim before Transcripts.note(_, seat, _) { seat == event.seat }
   claim Transcripts.announce never called
+
+  // Only a whole line of standard output is a reply, and every such reply is heard.
+  claim before Talks.hear(_, _, reply) { reply_in(event) == reply }
+  claim Talks.hear.calls.size == if reply_in(event) is none { 0 } else { 1 }
+  claim @history
+    == old @history + [
+      Happening.activity(
+        event,
+        reply_in(event).map(reply => (old @talks).hearing_for(event.seat, reply)),
+      ),
+    ]
 
   var hearing: Hearing? = none
   if event.activity is :output(line) and protocol.parse_reply(line) is some(reply) {

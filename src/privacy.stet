@@ -76,3 +76,20 @@ fn wording(terms: Treaty, sighting: Sighting) -> Text? {
     :conclusion(conclusion) => report.conclusion(terms, conclusion)
   }
 }
+
+// The happenings that every seat sees something of.
+pub spec fn milestones(history: [Happening]) -> [Happening] {
+  history.filter(happening => happening is not :activity(_, _))
+}
+
+// The milestones that these drafts call for. Leaving one out, or repeating it, could tell a secret.
+pub spec fn minutes(drafts: [Draft]) -> [Happening] {
+  drafts.flat_map(draft => [
+    Happening.proposal(draft.ballot.draft, draft.swap),
+    :vote(draft.ballot),
+  ])
+}
+
+pub spec fn activities(history: [Happening]) -> Int {
+  history.count(happening => happening is :activity(_, _))
+}

@@ -36,6 +36,8 @@ type Readers { output: Stream, error: Stream }
 
 // Dropping this kills every program, along with whatever it has started.
 pub type Programs { running: Children<Seat>, readers: List<Readers> }
+  // What's read from a program is put down to that program's seat.
+  claim every seat, pair in @readers { pair.output.seat == seat and pair.error.seat == seat }
 
 pub fn Programs.start(delegations: [Delegation], folder: Path, is_sandboxed: Bool) -> Programs {
   var programs = Programs { running: Children<Seat>.new(max_unread_bytes), readers: [] }
@@ -86,8 +88,17 @@ fn command_words(delegation: Delegation, folder: Path) -> List<Text> {
 
 // Queues the same line for every program. Returns the seats whose programs take no more input.
 pub fn Programs.broadcast(edit self, line: Str) -> List<Seat> {
+  // Each program is sent just this line, whatever became of the others.
+  claim before Children<Seat>.send(_, seat, bytes) {
+    seat == Children<Seat>.send.calls.size and bytes == line.bytes
+  }
+
+  claim Children<Seat>.send.calls.size == @readers.size
+
   var deaf = List<Seat>()
   for seat in 0..@readers.size {
+    invariant Children<Seat>.send.calls.size == seat
+
     if @running.send(seat, line) is not :queued { deaf.push(seat) }
   }
 
@@ -127,6 +138,8 @@ fn Stream.read(
   has_ended: Bool,
   label: fn(take List<u8>) -> Activity,
 ) -> List<Event> {
+  claim @seat == old @seat and every event in result { event.seat == @seat }
+
   var events = List<Event>()
   loop {
     has_line = @lines.next_from_buffer(edit bytes, has_ended) catch streams.LineTooLong(_) {

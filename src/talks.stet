@@ -1,6 +1,6 @@
 // The state of the talks: the table in force, and the draft that is being voted on. This is the
 // only place where a draft can be adopted, so the search that proposes swaps needs no proof.
-import ./ballot { Ballot, Heard, Hearing, Reply }
+import ./ballot { Ballot, Heard, Hearing, Reply, hearing_of }
 import ./quotas { Quotas, Seat, Transfer, differs_by, has_same_limits }
 
 // `quotas` is the table in force, with the swap made.
@@ -94,11 +94,19 @@ pub fn Talks.propose(edit self, swap: [Transfer]) -> Draft {
   draft
 }
 
+pub spec fn Talks.hearing_for(self, seat: Seat, reply: Reply) -> Hearing {
+  draft = @open else return if reply.draft <= @drafts { :late } else { :premature }
+  hearing_of(reply, @drafts, draft.ballot.answers.get(seat) else none)
+}
+
 pub fn Talks.hear(edit self, seat: Seat, reply: Reply) -> Hearing {
   require seat < @seats
   claim identical(@last_adopted, old @last_adopted) and @drafts == old @drafts
+  claim result == (old self).hearing_for(seat, reply)
+  claim (@open is none) == (old @open is none)
   claim if old @open is some(earlier) {
     @open is some(draft)
+      and draft.swap == earlier.swap
       and draft.quotas == earlier.quotas
       and draft.ballot.heard == earlier.ballot.heard + [Heard { seat, reply }]
   }
