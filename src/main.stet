@@ -9,7 +9,7 @@ import io
 import sockets
 import system
 import tasks
-import ./mediator { Outcome, Procedure }
+import ./mediator { Count, Outcome, Procedure }
 import ./programs
 import ./records { Records }
 import ./report
@@ -30,7 +30,6 @@ data Options {
 Options is cli.Cli { treaty as "TREATY", out as "OUT" }
 
 type Timeout = Duration where it > 0s, "has to be more than 0s"
-type Count = Int where 1 <= it
 
 // After a signal, this is how long it may take to stop the programs and save the records.
 const time_to_finish = 1m

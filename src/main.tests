@@ -376,6 +376,10 @@ test "each program has its own count of missed drafts" with scenarios {
   check_against_model([0, 1, 2, 0, 1, 1, 2].map(seat => round_with(seat, :silent)), patience: 2)
 }
 
+test "an objection doesn't close a vote early" with scenarios {
+  check_against_model([[:worse, :dawdles, :same], [:quits, :dawdles, :same]], patience: 1)
+}
+
 // Three random moves would seldom adopt a draft.
 type Plan = all_consent | one_moves(OneOfThree, Move) | all_move(Round)
 type OneOfThree = Int where 0 <= it < 3

@@ -8,14 +8,16 @@ import ./protocol
 import ./quotas { Seat, Transfer, differs_by }
 import ./report
 import ./search { Search }
-import ./talks { Talks }
+import ./talks { Talks, missed_in_a_row }
 import ./transcripts { Transcripts }
 import ./treaty { Treaty }
 
+pub type Count = Int where 1 <= it
+
 pub data Procedure {
   timeout: Duration,
-  patience: Int,
-  max_drafts: Int,
+  patience: Count,
+  max_drafts: Count,
   seed: u64,
   is_sandboxed: Bool,
 }
@@ -44,9 +46,16 @@ type Mediator {
   history: ProofOnly<List<Happening>> = proof_only([]),
 }
   claim @talks.seats == @terms.delegations.size
+  claim @silences.size == @talks.seats
   claim are_private(@transcripts, @terms, @history)
   claim every method except [handle] {
     activities(@history) == activities(old @history) + Mediator.handle.calls.size
+  }
+  claim every method { @procedure == old @procedure }
+  claim every method except [negotiate, count_silences, note_absence] {
+    @silences == old @silences and every seat, absence in @absences {
+      if absence is :silent(_) { (old @absences).get(seat) == absence }
+    }
   }
   claim every method {
     @talks.closed.size == old @talks.closed.size + Talks.close_vote.calls.size
@@ -83,6 +92,17 @@ pub fn mediate(terms: Treaty, folder: Path, procedure: Procedure) -> Outcome {
   // The programs are sent one question for each draft, and nothing else.
   claim if succeeds { Programs.broadcast.calls.size == result.talks.drafts }
   claim never uses Programs.broadcast except [Mediator.put_to_vote]
+
+  // A program is given up on as silent only if it missed the last `patience` drafts, and no draft
+  // follows once one has.
+  claim if succeeds and result.ending is :broken_off(seat, :silent(drafts)) {
+    drafts == procedure.patience and drafts == missed_in_a_row(result.talks.closed, seat)
+  }
+
+  claim before Talks.propose(state, _) {
+    state.drafts < procedure.max_drafts
+      and every seat in 0..state.seats { missed_in_a_row(state.closed, seat) < procedure.patience }
+  }
 
   seats = terms.delegations.size
   var first_pages = Transcripts.new(terms.delegations.map(delegation => Text(delegation.name)))
@@ -124,13 +144,33 @@ fn Mediator.adjourn(edit self) {
   @history = proof_only(@history + [Happening.conclusion(conclusion)])
 }
 
+// Whether the counts of silences are true, and the absences agree with them.
+spec fn Mediator.is_counting_truly(self) -> Bool {
+  (every seat in 0..@talks.seats {
+    @silences[seat] == missed_in_a_row(@talks.closed, seat)
+      and if @silences[seat] >= @procedure.patience { @absences.has(seat) }
+  })
+    and every seat, absence in @absences {
+      if absence is :silent(drafts) {
+        drafts == @procedure.patience and drafts == missed_in_a_row(@talks.closed, seat)
+      }
+    }
+}
+
 fn Mediator.negotiate(edit self) -> Ending {
+  proved require @is_counting_truly()
+  claim if result is :broken_off(seat, :silent(drafts)) {
+    drafts == @procedure.patience and drafts == missed_in_a_row(@talks.closed, seat)
+  }
+
   claim if milestones(old @history) == minutes(old @talks.closed) {
     milestones(@history) == minutes(@talks.closed)
   }
 
   var swaps = Search.new(@terms.opening, @talks.seats, @procedure.seed)
   loop {
+    invariant @is_counting_truly()
+
     if tasks.is_canceled() { return :interrupted }
 
     // Every draft needs every seat's consent, so one absence ends the talks.
@@ -245,6 +285,19 @@ fn Mediator.handle(edit self, event: Event) {
 }
 
 fn Mediator.count_silences(edit self, vote: Ballot) {
+  require vote.answers.size == @silences.size
+  claim every seat, answer in vote.answers {
+    @silences[seat] == (if answer is none { old @silences[seat] + 1 } else { 0 })
+      and if @silences[seat] >= @procedure.patience { @absences.has(seat) }
+  }
+
+  claim every seat, absence in @absences {
+    (old @absences).get(seat) == absence
+      or (seat < @silences.size
+        and absence == :silent(@silences[seat])
+        and @silences[seat] >= @procedure.patience)
+  }
+
   for seat, answer in vote.answers {
     drafts = if answer is none { @silences[seat] + 1 } else { 0 }
     @silences[seat] = drafts

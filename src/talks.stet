@@ -48,6 +48,25 @@ spec fn last_carried(drafts: [Draft]) -> Draft? {
   if latest.ballot.is_carried() { latest } else { last_carried(drafts[..drafts.size - 1]) }
 }
 
+// How many of these drafts, counting back from the latest, a seat has left unanswered.
+pub spec fn missed_in_a_row(drafts: [Draft], seat: Seat) -> Int {
+  // It answered none of those, and it did answer the one before them.
+  claim 0 <= result <= drafts.size
+  claim every at in drafts.size - result..drafts.size { not drafts[at].was_answered_by(seat) }
+  claim result == drafts.size or drafts[drafts.size - result - 1].was_answered_by(seat)
+
+  latest = drafts.last() else return 0
+  if latest.was_answered_by(seat) {
+    0
+  } else {
+    missed_in_a_row(drafts[..drafts.size - 1], seat) + 1
+  }
+}
+
+spec fn Draft.was_answered_by(self, seat: Seat) -> Bool {
+  @ballot.answers.get(seat) is some(some(_))
+}
+
 pub fn Talks.new(opening: Quotas, seats: Size) -> Talks {
   claim result.opening == opening and result.seats == seats and result.last_adopted is none
   claim result.drafts == 0
