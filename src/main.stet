@@ -97,6 +97,8 @@ fn hold_talks(terms: Treaty, options: Options) -> Outcome {
 
 // Saves the outcome and prints it. Each is tried even if the other fails.
 fn publish(terms: Treaty, outcome: Outcome, out: Records) -> Exit {
+  proved require outcome.talks.opening == terms.opening
+
   // However the talks ended, both are tried, and the exit code says if either was lost.
   claim Records.save.calls.size == 1 and io.write_stdout.calls.size == 1
   claim (result is :output_lost) == (Records.save failed _ or io.write_stdout failed _)
@@ -121,16 +123,20 @@ fn publish(terms: Treaty, outcome: Outcome, out: Records) -> Exit {
   exit
 }
 
+fn hold_and_publish(terms: Treaty, options: Options, out: Records) -> Exit {
+  claim if succeeds { publish called }
+
+  outcome = hold_talks(terms, options)
+  tasks.uncanceled(forever, () => publish(terms, outcome, out))
+}
+
 fn run(options: Options) -> Exit {
   terms = read_treaty(options.treaty)
   out = reserve_records(options.out.path())
 
   // A signal ends the talks early, but their records are still saved.
   (exit, received) = sockets.until_signal([:int, :term, :hup], time_to_finish, () => {
-    claim if succeeds { publish called }
-
-    outcome = hold_talks(terms, options)
-    tasks.uncanceled(forever, () => publish(terms, outcome, out))
+    hold_and_publish(terms, options, out)
   })
 
   if received is some(signal) { Signals.exit_with_signal(signal) }

@@ -45,7 +45,7 @@ type Mediator {
   absences: Map<Seat, Absence> = Map(),
   history: ProofOnly<List<Happening>> = proof_only([]),
 }
-  claim @talks.seats == @terms.delegations.size
+  claim @talks.seats == @terms.delegations.size and @talks.opening == @terms.opening
   claim @silences.size == @talks.seats
   claim are_private(@transcripts, @terms, @history)
   claim every method except [handle] {

@@ -1,7 +1,7 @@
 // The lines that pass between the mediator and a delegation's program.
 import json { Json }
 import ./ballot { Answer, Reply }
-import ./quotas { Quotas }
+import ./quotas { Division, Quotas, has_same_limits }
 import ./treaty { Treaty }
 
 // Tons, by the name of the stock and then of the delegation.
@@ -11,19 +11,69 @@ pub type NamedShares = Map<Text, Map<Text, Int>>
 // force.
 pub data Question is Json { draft: Int, current: NamedShares, proposed: NamedShares }
 
+// Whether `named` has each of the table's shares under the right names, and nothing else.
+pub spec fn lists(named: NamedShares, terms: Treaty, table: Quotas) -> Bool {
+  named.size == terms.stock_names.size and every stock, name in terms.stock_names {
+    named.get(name) is some(shares)
+      and table.stocks.get(stock) is some(division)
+      and lists_division(shares, terms, division)
+  }
+}
+
+spec fn lists_division(shares: Map<Text, Int>, terms: Treaty, division: Division) -> Bool {
+  shares.size == terms.delegations.size and every seat, delegation in terms.delegations {
+    shares.get(delegation.name) is some(tons) and division.shares.get(seat) == tons
+  }
+}
+
 pub fn named_shares(terms: Treaty, table: Quotas) -> NamedShares {
+  proved require has_same_limits(table, terms.opening)
+  claim lists(result, terms, table)
+
   var named = NamedShares()
   for stock, division in table.stocks {
-    var shares = Map<Text, Int>()
-    for seat, tons in division.shares { shares[terms.delegations[seat].name] = tons }
-    named[terms.stock_names[stock]] = shares
+    invariant named.size == stock
+    invariant every later in stock..table.stocks.size { not named.has(terms.stock_names[later]) }
+    invariant every earlier in 0..stock {
+      named.get(terms.stock_names[earlier]) is some(shares)
+        and lists_division(shares, terms, table.stocks[earlier])
+    }
+
+    named[terms.stock_names[stock]] = shares_by_name(terms, division)
   }
 
   named
 }
 
+fn shares_by_name(terms: Treaty, division: Division) -> Map<Text, Int> {
+  proved require division.shares.size == terms.delegations.size
+  claim lists_division(result, terms, division)
+
+  var shares = Map<Text, Int>()
+  for seat, tons in division.shares {
+    invariant shares.size == seat
+    invariant every other, delegation in terms.delegations {
+      shares.get(delegation.name)
+        == if other < seat { some(Int(division.shares[other])) } else { none }
+    }
+
+    shares[terms.delegations[seat].name] = tons
+  }
+
+  shares
+}
+
 // Returns the line that every delegation is sent. It's given no answers, so it can't show any.
 pub fn question_line(terms: Treaty, draft: Int, current: Quotas, proposed: Quotas) -> Text {
+  proved require has_same_limits(current, terms.opening)
+    and has_same_limits(proposed, terms.opening)
+  claim any json.encode<Question>(question) returned text {
+    result == text + "\n"
+      and question.draft == draft
+      and lists(question.current, terms, current)
+      and lists(question.proposed, terms, proposed)
+  }
+
   question = Question {
     draft,
     current: named_shares(terms, current),

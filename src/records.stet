@@ -5,6 +5,7 @@ import io
 import json { Json }
 import ./mediator { Outcome }
 import ./protocol { NamedShares }
+import ./quotas { has_same_limits }
 import ./talks { Conclusion }
 import ./treaty { Treaty }
 
@@ -35,6 +36,8 @@ pub fn Records.reserve(folder: Path) -> Records {
 
 // The agreement is saved last, so a folder that has it has every transcript too.
 pub fn Records.save(self, terms: Treaty, outcome: Outcome) {
+  proved require outcome.talks.opening == terms.opening
+
   // Each transcript is saved under its own delegation's name, and none is left out.
   claim before io.save_private(path, text) {
     seat = io.save_private.calls.size
@@ -66,6 +69,13 @@ pub fn Records.save(self, terms: Treaty, outcome: Outcome) {
 fn Records.transcript_path(self, name: Str) -> Path { "{@folder}/transcripts/{name}.txt" }
 
 fn agreement_text(terms: Treaty, conclusion: Conclusion) -> Text {
+  proved require has_same_limits(conclusion.quotas, terms.opening)
+  claim any json.encode<Agreement>(saved) returned text {
+    result == json.pretty(text) + "\n"
+      and saved.draft == conclusion.draft
+      and protocol.lists(saved.shares, terms, conclusion.quotas)
+  }
+
   agreement = Agreement {
     draft: conclusion.draft,
     shares: protocol.named_shares(terms, conclusion.quotas),

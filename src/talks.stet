@@ -96,6 +96,8 @@ pub fn Talks.conclusion(self) -> Conclusion {
     if draft.ballot.is_carried() { draft.ballot.draft <= (result.draft else 0) }
   }
 
+  claim has_same_limits(result.quotas, @opening)
+
   Conclusion { draft: @last_adopted?.ballot.draft, quotas: @agreement() }
 }
 

@@ -27,7 +27,24 @@ data StockEntry { name: Name, limit: Tons, opening: Map<Text, Tons>? }
 
 data TreatyFile is Json { stocks: List<StockEntry>, delegations: List<Delegation> }
 
-pub data Treaty { stock_names: List<Text>, delegations: List<Delegation>, opening: Quotas }
+pub type Treaty {
+  pub readonly stock_names: List<Text>,
+  pub readonly delegations: List<Delegation>,
+  pub readonly opening: Quotas,
+}
+  // Shares and transcripts are kept by name, so a name that was used twice would lose one.
+  claim are_distinct(@stock_names)
+  claim every later in 0..@delegations.size {
+    every earlier in 0..later { @delegations[earlier].name != @delegations[later].name }
+  }
+  claim @opening.stocks.size == @stock_names.size
+  claim every division in @opening.stocks { division.shares.size == @delegations.size }
+
+spec fn are_distinct(names: [Text]) -> Bool {
+  every later in 0..names.size {
+    every earlier in 0..later { names[earlier] != names[later] }
+  }
+}
 
 pub data InvalidTreaty { reason: Text }
 
@@ -61,6 +78,8 @@ pub fn parse(source: [u8]) -> Treaty {
 
 // Names that differ only in case would be confused by readers, and by some disks.
 fn check_distinct(names: [Text], kind: Str) {
+  claim if succeeds { are_distinct(names) }
+
   var seen = Set<Text>()
   for name in names {
     if not seen.add(unicode.name_key(name)) {
