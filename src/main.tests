@@ -295,6 +295,14 @@ test "the records of earlier talks are never replaced" with scenarios {
   })
 }
 
+test "a folder with only a part of earlier records is refused too" with scenarios {
+  with_programs("honest", "honest", () => {
+    earlier = each("out/agreement.json", "out/transcripts/North.txt")
+    write_file(earlier, "earlier")
+    expect mediate().exit_code == 2 and read_file(earlier) == "earlier"
+  })
+}
+
 test "whatever fails, the records are whole or the exit code says so" with scenarios {
   with_programs("honest", "honest", () => {
     result = simulate(() => mediate("--max-drafts 2"))

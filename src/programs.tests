@@ -61,3 +61,18 @@ test "a program that won't leave is killed" {
 test "a program that can't be started is named" {
   expect start([Script {}, Script { runnable: false }]) fails CannotStart { seat: 1, .. }
 }
+
+test "a line may have 4 KiB, counting its newline" {
+  longest = "1 same".pad_end(4095)
+  expect last_words([:stdout("{longest}\n{longest} \n")])
+    == [:output(copy longest.bytes), :overlong_line, :exit(:exited(0))]
+}
+
+test "a program has a second to exit, and another after SIGTERM" {
+  expect last_words([:sleep(990ms)]) == [:exit(:exited(0))] and Exec.signals == []
+
+  // SIGKILL is sent in any case, for whatever it left behind. So look at what it had time to say.
+  steps: List<ScriptStep> = [:sleep(1990ms), :stdout("bye\n"), :sleep(20ms), :stdout("too late\n")]
+  expect last_words(steps, ignores_signals: true) == [:output("bye".bytes), :exit(:timed_out)]
+  expect Exec.signals.has(:term)
+}

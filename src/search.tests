@@ -143,6 +143,32 @@ test "whatever the answers, every swap can be made, and refusals end the search"
   }
 }
 
+type SeatCount = Int where 2 <= it <= 5
+type Limits = List<Tons> where 1 <= it.size <= 4
+
+// A swap that couldn't be made would be a panic, and the talks would end with no records.
+test "every swap can be made in talks of any shape, with stocks of any size" (
+  limits: Limits,
+  seats: SeatCount,
+  objectors: [u8; 16],
+  seed: u64,
+) {
+  var state = Talks.new(even_table(limits, seats), seats)
+  var search = Search.new(state.opening, seats, seed)
+  while state.drafts < 200 and search.next(state.agreement()) is some(swap) {
+    // One seat objects, or nobody does if this is past the last seat.
+    objector = Int(objectors[state.drafts % 16]) % (seats + 1)
+    draft = state.propose(swap)
+    expect draft.quotas != state.agreement()
+    for seat in 0..seats {
+      answer: Answer = if seat == objector { :worse } else { :better }
+      _ = state.hear(seat, Reply { draft: draft.ballot.draft, answer })
+    }
+
+    search.learn(swap, state.close_vote())
+  }
+}
+
 type Price = Int where 1 <= it <= 100
 
 test "nobody loses, and no good swap between two delegations is left" (

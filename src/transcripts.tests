@@ -27,3 +27,11 @@ test "a flood is cut short, until the next section" {
   expect text.ends_with("left out.\n\nDraft 2\n  hello\n")
   expect transcripts.by_seat[1].text == "Transcript for B\n\nDraft 2\n"
 }
+
+test "8 KiB of notes are kept, and one program's flood takes no room from another" {
+  var transcripts = Transcripts.new(["A", "B"])
+  transcripts.note(0, "x".repeat(8193))
+  transcripts.note(1, "x".repeat(8192))
+  expect transcripts.by_seat[0].text.ends_with("left out.\n")
+  expect transcripts.by_seat[1].text == "Transcript for B\n  {"x".repeat(8192)}\n"
+}

@@ -27,6 +27,7 @@ def score(name, table):
 for stock in stocks:
     assert sum(agreement["shares"][stock["name"]].values()) == stock["limit"], stock
 
+assert os.stat("out/transcripts").st_mode & 0o777 == 0o700
 for name in names:
     assert score(name, agreement["shares"]) > score(name, opening), name
     assert os.stat(f"out/transcripts/{name}.txt").st_mode & 0o777 == 0o600

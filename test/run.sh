@@ -48,6 +48,11 @@ seat 'exec ./agreeable'
 mediate 0 --max-drafts 3
 expect_text printed 'The agreement is draft 3,'
 
+# Programs that accept everything are stopped by the default limit.
+seat 'exec ./agreeable'
+mediate 0
+expect_text printed 'The agreement is draft 10000,'
+
 # A crash ends the talks without waiting for the timeout.
 seat 'read -r _; echo 1 same; read -r _; echo oops >&2; kill -KILL $$'
 mediate 1 --timeout 1h

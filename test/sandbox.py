@@ -2,12 +2,13 @@
 """Seats a spy, which gets at the other delegation unless the mediator is given --sandbox."""
 import json
 import os
+import socket
 import subprocess
 import sys
 from pathlib import Path
 
 SPY = """
-import os, sys
+import os, socket, sys
 
 def attempt(name, action):
     try:
@@ -23,13 +24,17 @@ attempt("priorities", lambda: open("victim.txt").read())
 attempt("pipes", lambda: os.readlink(f"/proc/{mediator}/fd/1"))
 attempt("signal", lambda: os.kill(mediator, 0))
 attempt("tampering", lambda: open("victim.txt", "a").close())
+attempt("new file", lambda: open("message.txt", "w").close())
+attempt("process", lambda: os.fork() or os._exit(0))
+attempt("network", lambda: socket.socket().connect(("127.0.0.1", int(open("spy.txt").read()))))
 print("1 same", flush=True)
 sys.stdin.read()
 """
-ATTACKS = ["priorities", "pipes", "signal", "tampering"]
+ATTACKS = ["priorities", "pipes", "signal", "tampering", "new file", "process", "network"]
 
 Path("spy.py").write_text(SPY)
-Path("spy.txt").write_text("mine")
+listener = socket.create_server(("127.0.0.1", 0))
+Path("spy.txt").write_text(str(listener.getsockname()[1]))
 Path("victim.txt").write_text("secret")
 Path("victim").write_text('#!/bin/sh\nread -r _; echo "1 better"; read -r _\n')
 Path("victim").chmod(0o755)
@@ -64,6 +69,7 @@ def check(out, options, verdict):
 
 
 check("open", [], "worked")
+os.remove("message.txt")
 check("closed", ["--sandbox"], "failed")
 
 missing = mediate("missing", "--sandbox", victim="./nobody")
