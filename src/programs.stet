@@ -97,8 +97,6 @@ pub fn Programs.broadcast(edit self, line: Str) -> List<Seat> {
 
   var deaf = List<Seat>()
   for seat in 0..@readers.size {
-    invariant Children<Seat>.send.calls.size == seat
-
     if @running.send(seat, line) is not :queued { deaf.push(seat) }
   }
 

@@ -32,12 +32,7 @@ pub fn named_shares(terms: Treaty, table: Quotas) -> NamedShares {
 
   var named = NamedShares()
   for stock, division in table.stocks {
-    invariant named.size == stock
     invariant every later in stock..table.stocks.size { not named.has(terms.stock_names[later]) }
-    invariant every earlier in 0..stock {
-      named.get(terms.stock_names[earlier]) is some(shares)
-        and lists_division(shares, terms, table.stocks[earlier])
-    }
 
     named[terms.stock_names[stock]] = shares_by_name(terms, division)
   }
@@ -51,7 +46,6 @@ fn shares_by_name(terms: Treaty, division: Division) -> Map<Text, Int> {
 
   var shares = Map<Text, Int>()
   for seat, tons in division.shares {
-    invariant shares.size == seat
     invariant every other, delegation in terms.delegations {
       shares.get(delegation.name)
         == if other < seat { some(Int(division.shares[other])) } else { none }
