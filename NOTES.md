@@ -3,8 +3,9 @@
 - **May a delegation infer another's answers?** The mediator never shows them, but the spec has it
   circulate whole drafts that it chooses from those answers. So an adoption tells everyone that
   nobody objected, and a reader who knows the method can often tell, from how a price moves, who
-  refused the last draft. We take "showing" literally. Sending each delegation only its own shares
-  would hide more, but it could then not judge a draft by what its rivals get.
+  refused the last draft. A swap that's proposed twice, or a vote that lasts until the timeout,
+  suggests that somebody was silent. We take "showing" literally. Sending each delegation only its
+  own shares would hide more, but it could then not judge a draft by what its rivals get.
 - **What stands if no draft is ever adopted?** The opening table does, and the result says that
   nobody voted on it.
 
@@ -19,15 +20,16 @@
 ## Other rules
 - A vote closes once everybody has answered, or at the timeout. An objection doesn't close it early.
 - A delegation's first answer stands, except that it can still say worse until the vote closes.
-- A reply needs its newline. A line of over 4 KiB is dropped.
+- A reply needs its newline. A line of over 4 KiB, counting the newline, is dropped.
 - A reply about a draft that hasn't been proposed yet is ignored, and isn't kept for later.
 - A swap that meets with silence is proposed once more, under a new number.
 - The first draft's timeout includes the time that a program takes to start.
 - A program that exits, closes its input or leaves 16 MiB of it unread ends the talks, once the open
-  vote has closed. An answer that it gave before then counts.
+  vote has closed. An answer that it gave before then counts. A closed input is noticed only after a
+  draft has failed to reach it, so one more draft may follow that one.
 - Only the operator is told why the talks ended, on standard error.
 - At the end a program has a second to exit, and another after SIGTERM. Then it's killed, along with
-  every process that it started.
+  every process that it started. One whose input pipe is still full gets only the first second.
 - A transcript keeps up to 8 KiB of notes on its program's stray output for each draft.
 - The records are saved only after every program has ended, so SIGKILL or a power cut loses them.
   Only the operator's user can read the transcripts.
