@@ -341,6 +341,20 @@ test "a signal ends the talks with what was adopted, and saves the records" with
   })
 }
 
+test "a second Ctrl-C doesn't lose the records" with scenarios {
+  with_programs("agreeable", "hangs", () => {
+    process = start_command("treaty.json out --timeout 1h")
+    expect process.wait_for_exit(1m) is none
+    process.signal(:int)
+
+    // The mediator is still waiting for South's program to leave.
+    expect process.wait_for_exit(500ms) is none
+    process.signal(:int)
+    expect process.wait_for_exit(5s) == 130
+    expect saved_agreement().starts_with(`{"draft":1,`)
+  })
+}
+
 // Holds whole talks, and compares all that anybody gets with what the model says.
 fn check_against_model(rounds: [Round], patience: Int, seed: u64 = 1) {
   expected = model.predict(rounds, patience, seed)
