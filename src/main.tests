@@ -355,6 +355,32 @@ test "a second Ctrl-C doesn't lose the records" with scenarios {
   })
 }
 
+table Stop | signal: unix.SignalKind | exit_code: Int {
+  int      | :int                    | 130
+  term     | :term                   | 143
+  hup      | :hup                    | 129
+}
+
+type Milliseconds = Int where 0 <= it <= 1000
+type Stops = List<(Stop, Milliseconds)> where 1 <= it.size <= 5
+
+test "however many signals come, and whenever, the outcome is saved and printed" (stops: Stops)
+    with scenarios {
+  with_programs("agreeable", "hangs", () => {
+    process = start_command("treaty.json out --timeout 1h")
+    expect process.wait_for_exit(1m) is none
+    for (stop, pause) in stops {
+      process.signal(stop.signal)
+      if process.wait_for_exit(Duration.from_ms(pause)) is not none { break }
+    }
+
+    exit_code = process.wait_for_exit(5s)
+    expect stops.any(((stop, _)) => exit_code == stop.exit_code)
+    expect process.stdout().ends_with(best_table) and saved_agreement().starts_with(`{"draft":1,`)
+    for name in ["North", "South"] { expect transcript(name).ends_with(best_table) }
+  })
+}
+
 // Holds whole talks, and compares all that anybody gets with what the model says.
 fn check_against_model(rounds: [Round], patience: Int, seed: u64 = 1) {
   expected = model.predict(rounds, patience, seed)
