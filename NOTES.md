@@ -31,8 +31,8 @@
 - At the end a program has a second to exit, and another after SIGTERM. Then it's killed, along with
   every process that it started. One whose input pipe is still full gets only the first second.
 - A transcript keeps up to 8 KiB of notes on its program's stray output for each draft.
-- The records are saved only after every program has ended, so SIGKILL or a power cut loses them.
-  Only the operator's user can read the transcripts.
+- The records are saved only after every program has ended, so SIGKILL, SIGQUIT (Ctrl-\\) or a power
+  cut loses them. A repeated Ctrl-C doesn't. Only the operator's user can read the transcripts.
 - A folder that has the records of earlier talks, or that another mediator is using, is refused.
 - A treaty needs a stock and two delegations. Names have to differ by more than case. A delegation's
   name is a file name, so it has no slash, no leading dot and at most 200 bytes.

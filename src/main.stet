@@ -6,9 +6,9 @@ import children
 import cli
 import exec
 import io
-import sockets
 import system
 import tasks
+import ./interruption
 import ./mediator { Count, Outcome, Procedure }
 import ./programs
 import ./records { Records }
@@ -30,9 +30,6 @@ data Options {
 Options is cli.Cli { treaty as "TREATY", out as "OUT" }
 
 type Timeout = Duration where it > 0s, "has to be more than 0s"
-
-// After a signal, this is how long it may take to stop the programs and save the records.
-const time_to_finish = 1m
 
 table Exit     | code: u8 {
   concluded    | 0
@@ -135,12 +132,12 @@ fn run(options: Options) -> Exit {
   out = reserve_records(options.out.path())
 
   // A signal ends the talks early, but their records are still saved.
-  (exit, received) = sockets.until_signal([:int, :term, :hup], time_to_finish, () => {
-    hold_and_publish(terms, options, out)
-  })
+  interruption.cancel_at_signal(() => hold_and_publish(terms, options, out) catch e { refuse(e) })
+}
 
-  if received is some(signal) { Signals.exit_with_signal(signal) }
-  exit
+fn refuse(failure: CannotBegin) -> Exit {
+  tell_operator(failure.message)
+  :cannot_begin
 }
 
 fn tell_operator(message: Str) { io.print_error("mediator: {message}") }
@@ -149,10 +146,6 @@ fn main() -> u8 {
   if sandbox.request() is some(request) { return sandbox.enter(request) }
 
   options = cli.read<Options>("mediator") catch e { return cli.report(e) }
-  exit = run(options) catch failure {
-    tell_operator(failure.message)
-    Exit.cannot_begin
-  }
-
+  exit = run(options) catch e { refuse(e) }
   exit.code
 }

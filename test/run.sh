@@ -113,10 +113,12 @@ timeout 30 "$PROGRAM" talks/treaty.json out --max-drafts 1 > /dev/full 2> errors
 [ "$code" = 3 ] || fail "expected exit code 3 for lost output, but got $code"
 expect_text out/agreement.json '"draft": 1,'
 
-# Starts the mediator with a program that accepts one draft, and then hangs.
+# Starts the mediator with a program that accepts one draft, and then hangs. Any further arguments
+# are options for env.
 start_and_hang() {
   seat "read -r _; echo 1 better; read -r _; echo \$\$ > pid; exec $1"
-  "$PROGRAM" talks/treaty.json out --timeout 1h > printed 2> errors &
+  shift
+  env "$@" "$PROGRAM" talks/treaty.json out --timeout 1h > printed 2> errors &
   mediator=$!
   eventually '[ -s talks/pid ]'
 }
@@ -131,6 +133,24 @@ for hang in 'sleep 60' 'timeout 60 yes'; do
   expect_text out/agreement.json '"draft": 1,'
   has_ended || fail 'a program outlived the mediator'
 done
+
+# So does Ctrl-C, and pressing it again loses nothing.
+start_and_hang 'timeout 60 yes' --default-signal=INT
+kill -INT "$mediator"
+sleep 0.4
+kill -INT "$mediator" 2> /dev/null || true
+code=0
+wait "$mediator" || code=$?
+[ "$code" = 130 ] || fail "expected to end by SIGINT, but got $code"
+expect_text out/agreement.json '"draft": 1,'
+
+# A script's background job, such as this one, ignores Ctrl-C.
+start_and_hang 'cat'
+kill -INT "$mediator"
+sleep 0.5
+! has_ended || fail 'an ignored Ctrl-C ended the talks'
+kill -TERM "$mediator"
+wait "$mediator" 2> /dev/null || true
 
 # Nothing can be saved after SIGKILL, but no program is left running.
 start_and_hang 'sleep 60'
