@@ -1,5 +1,6 @@
 // These tests run the real main on a simulated machine, with the delegations below as its children.
 import exec
+import file_details
 import json
 import tasks
 import unix
@@ -300,6 +301,16 @@ test "a folder with only a part of earlier records is refused too" with scenario
     earlier = each("out/agreement.json", "out/transcripts/North.txt")
     write_file(earlier, "earlier")
     expect mediate().exit_code == 2 and read_file(earlier) == "earlier"
+  })
+}
+
+test "the talks don't begin if a link would keep the transcripts from being saved" with scenarios {
+  with_programs("honest", "honest", () => {
+    io.make_folders("out")
+    io.make_private_folders("vault")
+    file_details.make_symlink("../vault", "out/transcripts")
+    result = mediate()
+    expect result.exit_code == 2 and result.stdout == "" and Exec.calls.is_empty()
   })
 }
 
