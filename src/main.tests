@@ -314,6 +314,52 @@ test "the talks don't begin if a link would keep the transcripts from being save
   })
 }
 
+// What may be found in the folder for the records, before the talks begin.
+table Setup             | can_be_saved_in: Bool {
+  empty_folders         | true
+  link_within           | true
+  link_elsewhere        | false
+  read_only_out         | false
+  read_only_transcripts | false
+  full_disk             | false
+}
+
+fn set_up(setup: Setup) {
+  io.make_folders("out")
+  if setup is not (:link_within | :link_elsewhere) { io.make_private_folders("out/transcripts") }
+  match setup {
+    :empty_folders => {}
+    :link_within => {
+      io.make_private_folders("out/vault")
+      file_details.make_symlink("vault", "out/transcripts")
+    }
+    :link_elsewhere => {
+      io.make_private_folders("vault")
+      file_details.make_symlink("../vault", "out/transcripts")
+    }
+    :read_only_out => file_details.chmod("out", 0o500)
+    :read_only_transcripts => file_details.chmod("out/transcripts", 0o500)
+    :full_disk => scenarios.set_disk_fault(:full)
+  }
+}
+
+test "a folder either gets the records and nothing else, or is refused at once" with scenarios {
+  setup = each(Setup.all)
+  with_programs("honest", "honest", () => {
+    set_up(setup)
+    result = mediate()
+    if setup.can_be_saved_in {
+      expect result.exit_code == 0 and saved_agreement().starts_with(`{"draft":1,`)
+      expect io.list_names("out/transcripts") == ["North.txt", "South.txt"]
+    } else {
+      expect result.exit_code == 2 and Exec.calls.is_empty()
+      expect io.list_names("out/transcripts").is_empty()
+    }
+
+    expect io.list_names("out").all(name => name is "agreement.json" | "transcripts" | "vault")
+  })
+}
+
 test "whatever fails, the records are whole or the exit code says so" with scenarios {
   with_programs("honest", "honest", () => {
     result = simulate(() => mediate("--max-drafts 2"))
