@@ -33,7 +33,8 @@
 - A transcript keeps up to 8 KiB of notes on its program's stray output for each draft.
 - The records are saved only after every program has ended, so SIGKILL, SIGQUIT (Ctrl-\\) or a power
   cut loses them. A repeated Ctrl-C doesn't. Only the operator's user can read the transcripts.
-- A folder that has the records of earlier talks, or that another mediator is using, is refused.
+- A folder that has the records of earlier talks, that another mediator is using or that can't be
+  written to is refused. So is one whose transcripts/ is a link that leads out of it.
 - A treaty needs a stock and two delegations. Names have to differ by more than case. A delegation's
   name is a file name, so it has no slash, no leading dot and at most 200 bytes.
 - In an even opening, the first delegations each get one of the tons left over. A delegation that an

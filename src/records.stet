@@ -31,7 +31,16 @@ pub fn Records.reserve(folder: Path) -> Records {
     fail CannotUse { reason: "{folder.display()} already has the records of earlier talks" }
   }
 
+  try_saving_in(folder)
+  try_saving_in("{folder}/transcripts")
   Records { folder, lock }
+}
+
+// Fails if a link, a permission or a full disk is in the way.
+fn try_saving_in(folder: Path) {
+  trial: Path = "{folder}/.mediator-trial"
+  io.save_private(trial, "This file only shows that the records can be saved.\n")
+  io.remove(trial)
 }
 
 // The agreement is saved last, so a folder that has it has every transcript too.
