@@ -2,6 +2,7 @@
 """Seats a spy, which gets at the other delegation unless the mediator is given --sandbox."""
 import json
 import os
+import shutil
 import socket
 import subprocess
 import sys
@@ -74,3 +75,10 @@ check("closed", ["--sandbox"], "failed")
 
 missing = mediate("missing", "--sandbox", victim="./nobody")
 assert missing.returncode == 2 and "can't start ./nobody for Victim" in missing.stderr, missing
+
+# A program that's found in PATH may read itself, wherever it's installed.
+Path("installed").mkdir()
+shutil.copy("victim", "installed/score")
+os.environ["PATH"] = f"{Path.cwd()}/installed:{os.environ['PATH']}"
+installed = mediate("in-path", "--sandbox", victim="score")
+assert installed.returncode == 0 and "The agreement is draft 1," in installed.stdout, installed
