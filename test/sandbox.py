@@ -2,7 +2,7 @@
 """Seats a spy, which gets at the other delegation unless the mediator is given --sandbox."""
 import json
 import os
-import shutil
+import re
 import socket
 import subprocess
 import sys
@@ -76,9 +76,31 @@ check("closed", ["--sandbox"], "failed")
 missing = mediate("missing", "--sandbox", victim="./nobody")
 assert missing.returncode == 2 and "can't start ./nobody for Victim" in missing.stderr, missing
 
-# A program that's found in PATH may read itself, wherever it's installed.
-Path("installed").mkdir()
-shutil.copy("victim", "installed/score")
-os.environ["PATH"] = f"{Path.cwd()}/installed:{os.environ['PATH']}"
-installed = mediate("in-path", "--sandbox", victim="score")
-assert installed.returncode == 0 and "The agreement is draft 1," in installed.stdout, installed
+# However a program is named, the sandbox runs the same file as an open run does, and lets it read
+# that one and no other of the same name. The first two folders of PATH are passed over.
+SCORE = """#!/bin/sh
+read -r _
+for folder in relative unrunnable first second; do
+  if true < "$folder/score"; then echo "can read $folder"; fi
+done
+echo "I am %s"
+echo "1 better"
+read -r _
+"""
+for folder in ["relative", "unrunnable", "first", "second"]:
+    Path(folder).mkdir()
+    Path(folder, "score").write_text(SCORE % folder)
+    Path(folder, "score").chmod(0o644 if folder == "unrunnable" else 0o755)
+
+here = Path.cwd()
+Path("first/linked").symlink_to("../second/score")
+os.environ["PATH"] = f"relative:{here}/unrunnable:{here}/first:{here}/second:{os.environ['PATH']}"
+NAMES = {"score": "first", "linked": "second", "relative/score": "relative",
+         "./first/linked": "second", f"{here}/second/score": "second"}
+for number, (name, folder) in enumerate(NAMES.items()):
+    for out, options in [(f"named-{number}", []), (f"boxed-{number}", ["--sandbox"])]:
+        result = mediate(out, *options, victim=name)
+        transcript = Path(f"{out}/transcripts/Victim.txt").read_text()
+        assert result.returncode == 0 and f"I am {folder}" in transcript, (name, result, transcript)
+
+    assert re.findall(r"can read (\w+)", transcript) == [folder], (name, transcript)
