@@ -16,9 +16,23 @@ pub data Request is Json { command: List<Text>, readable: List<Text> }
 // Returns a command that runs `command` in a sandbox. Beyond the system's programs and libraries,
 // it can read only its own program and `files`.
 pub fn wrap(command: [Text], files: [Text]) -> List<Text> {
-  program: List<Text> = if command[0].contains("/") { [command[0]] } else { [] }
-  request = Request { command: copy command, readable: program + files }
+  var request = Request { command: copy command, readable: copy files }
+  if file_of(command[0]) is some(program) { request.readable.push(program) }
   ["/proc/self/exe", entry_flag, json.encode(request)]
+}
+
+// The file that starting this program runs. Unlike `exec.which`, a start skips the relative folders
+// in PATH.
+fn file_of(program: Str) -> Text? {
+  if program.contains("/") { return program }
+  for folder in (try Env.get("PATH")).split(':') {
+    if not folder.starts_with("/") { continue }
+    file = "{folder}/{program}"
+    exec.check_exists(exec.any_command([file])) catch _ { continue }
+    return file
+  }
+
+  none
 }
 
 // Returns what to run, if this process was started by a command from `wrap`.
