@@ -1,9 +1,12 @@
 #!/usr/bin/env python3
 """Seats a spy, which gets at the other delegation unless the mediator is given --sandbox."""
+import ctypes
+import errno
 import json
 import os
 import re
 import socket
+import struct
 import subprocess
 import sys
 from pathlib import Path
@@ -41,7 +44,7 @@ Path("victim").write_text('#!/bin/sh\nread -r _; echo "1 better"; read -r _\n')
 Path("victim").chmod(0o755)
 
 
-def mediate(out, *options, victim="./victim"):
+def mediate(out, *options, victim="./victim", kernel=None):
     Path("treaty.json").write_text(json.dumps({
         "stocks": [{"name": "cod", "limit": 10}],
         "delegations": [
@@ -53,7 +56,7 @@ def mediate(out, *options, victim="./victim"):
     return subprocess.run(
         ["sh", "-c", 'echo $$ > mediator.pid; exec "$@"', "sh",
          os.environ["PROGRAM"], "treaty.json", out, "--max-drafts", "1", "--timeout", "20s", *options],
-        capture_output=True, text=True, timeout=40)
+        capture_output=True, text=True, timeout=40, preexec_fn=kernel)
 
 
 def check(out, options, verdict):
@@ -75,6 +78,28 @@ check("closed", ["--sandbox"], "failed")
 
 missing = mediate("missing", "--sandbox", victim="./nobody")
 assert missing.returncode == 2 and "can't start ./nobody for Victim" in missing.stderr, missing
+
+LANDLOCK_CREATE_RULESET = 444
+
+
+def failing(call, error):
+    """Has the kernel answer one system call with an error, in the mediator and all that it starts."""
+    def install_seccomp_filter():
+        load_number, jump_if_equal, answer = 0x20, 0x15, 0x06
+        steps = [(load_number, 0, 0, 0), (jump_if_equal, 0, 1, call),
+                 (answer, 0, 0, 0x50000 | error), (answer, 0, 0, 0x7FFF0000)]
+        code = ctypes.create_string_buffer(b"".join(struct.pack("HBBI", *step) for step in steps))
+        prctl, set_no_new_privs, set_seccomp = ctypes.CDLL(None).prctl, 38, 22
+        assert prctl(set_no_new_privs, 1, 0, 0, 0) == 0
+        assert prctl(set_seccomp, 2, struct.pack("HP", len(steps), ctypes.addressof(code)), 0, 0) == 0
+
+    return install_seccomp_filter
+
+
+# Without Landlock the talks don't begin, and the folder can still be used.
+old = mediate("old", "--sandbox", kernel=failing(LANDLOCK_CREATE_RULESET, errno.ENOSYS))
+assert old.returncode == 2 and "can't make a sandbox" in old.stderr and not old.stdout, old
+assert mediate("old").returncode == 0
 
 # However a program is named, the sandbox runs the same file as an open run does, and lets it read
 # that one and no other of the same name. The first two folders of PATH are passed over.
