@@ -79,7 +79,7 @@ check("closed", ["--sandbox"], "failed")
 missing = mediate("missing", "--sandbox", victim="./nobody")
 assert missing.returncode == 2 and "can't start ./nobody for Victim" in missing.stderr, missing
 
-LANDLOCK_CREATE_RULESET = 444
+LANDLOCK_CALLS = [444, 445, 446]  # These create a ruleset, add a rule and enforce it.
 
 
 def failing(call, error):
@@ -96,9 +96,12 @@ def failing(call, error):
     return install_seccomp_filter
 
 
-# Without Landlock the talks don't begin, and the folder can still be used.
-old = mediate("old", "--sandbox", kernel=failing(LANDLOCK_CREATE_RULESET, errno.ENOSYS))
-assert old.returncode == 2 and "can't make a sandbox" in old.stderr and not old.stdout, old
+# Whichever step of making a sandbox fails, the talks don't begin, and the folder can still be used.
+for call in LANDLOCK_CALLS:
+    for error in [errno.ENOSYS, errno.EOPNOTSUPP, errno.EPERM]:
+        old = mediate("old", "--sandbox", kernel=failing(call, error))
+        assert old.returncode == 2 and "can't make a sandbox" in old.stderr and not old.stdout, old
+
 assert mediate("old").returncode == 0
 
 # However a program is named, the sandbox runs the same file as an open run does, and lets it read
