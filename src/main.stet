@@ -129,6 +129,10 @@ fn hold_and_publish(terms: Treaty, options: Options, out: Records) -> Exit {
 
 fn run(options: Options) -> Exit {
   terms = read_treaty(options.treaty)
+  if options.sandbox {
+    sandbox.try_out() catch e { fail CannotBegin { message: e.reason } }
+  }
+
   out = reserve_records(options.out.path())
 
   // A signal ends the talks early, but their records are still saved.

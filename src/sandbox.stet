@@ -35,6 +35,26 @@ fn file_of(program: Str) -> Text? {
   none
 }
 
+pub data Unusable { reason: Text }
+
+// Tries out a sandbox, so that a failure to make one isn't taken for a program that quit.
+pub fn try_out() {
+  if run_in_sandbox(["/bin/sh", "-c", ""]) != 0 {
+    fail Unusable { reason: "can't make a sandbox, which needs a Linux with Landlock turned on" }
+  }
+}
+
+// Gives the command none of the treaty's files. Returns its exit code, if it has one.
+fn run_in_sandbox(command: [Text]) -> Int? {
+  child = match exec.start(exec.any_command(wrap(command, []))) {
+    :started(started) => started
+    :not_runnable => panic("the mediator is a program")
+    :failed(cause) => fail Unusable { reason: "can't make a sandbox: {cause}" }
+  }
+
+  if exec.wait_for_end(child) is :exited(code) { code } else { none }
+}
+
 // Returns what to run, if this process was started by a command from `wrap`.
 pub fn request() -> Request? {
   [flag, encoded] = Env.args() else return none

@@ -35,6 +35,7 @@ print("1 same", flush=True)
 sys.stdin.read()
 """
 ATTACKS = ["priorities", "pipes", "signal", "tampering", "new file", "process", "network"]
+LANDLOCK_CALLS = [444, 445, 446]  # These create a ruleset, add a rule and enforce it.
 
 Path("spy.py").write_text(SPY)
 listener = socket.create_server(("127.0.0.1", 0))
@@ -62,10 +63,6 @@ def mediate(out, *options, victim="./victim", kernel=None):
 def check(out, options, verdict):
     result = mediate(out, *options)
     transcript = Path(f"{out}/transcripts/Spy.txt").read_text()
-    if "in a sandbox" in transcript and "support" in transcript:
-        Path(os.environ["SKIP_FILE"]).write_text("this kernel has no Landlock")
-        sys.exit(0)
-
     assert result.returncode == 0 and "The agreement is draft 1," in result.stdout, (result, transcript)
     assert "own file worked" in transcript, transcript
     for attack in ATTACKS:
@@ -74,12 +71,17 @@ def check(out, options, verdict):
 
 check("open", [], "worked")
 os.remove("message.txt")
+
+# This asks for Landlock's version.
+if ctypes.CDLL(None).syscall(LANDLOCK_CALLS[0], None, 0, 1) < 1:
+    Path(os.environ["SKIP_FILE"]).write_text("this kernel has no Landlock")
+    sys.exit(0)
+
 check("closed", ["--sandbox"], "failed")
 
 missing = mediate("missing", "--sandbox", victim="./nobody")
 assert missing.returncode == 2 and "can't start ./nobody for Victim" in missing.stderr, missing
 
-LANDLOCK_CALLS = [444, 445, 446]  # These create a ruleset, add a rule and enforce it.
 
 
 def failing(call, error):
