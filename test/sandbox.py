@@ -45,13 +45,13 @@ Path("victim").write_text('#!/bin/sh\nread -r _; echo "1 better"; read -r _\n')
 Path("victim").chmod(0o755)
 
 
-def mediate(out, *options, victim="./victim", kernel=None):
+def mediate(out, *options, victim="./victim", secret="victim.txt", kernel=None):
     Path("treaty.json").write_text(json.dumps({
         "stocks": [{"name": "cod", "limit": 10}],
         "delegations": [
             {"name": "Spy", "command": ["/usr/bin/python3", "spy.py"],
              "files": ["spy.py", "spy.txt", "mediator.pid"]},
-            {"name": "Victim", "command": [victim], "files": ["victim.txt"]},
+            {"name": "Victim", "command": [victim], "files": [secret]},
         ],
     }))
     return subprocess.run(
@@ -105,6 +105,10 @@ for call in LANDLOCK_CALLS:
         assert old.returncode == 2 and "can't make a sandbox" in old.stderr and not old.stdout, old
 
 assert mediate("old").returncode == 0
+
+# This stands for priorities in a place such as /usr/src/app, where a test shouldn't write.
+exposed = mediate("exposed", "--sandbox", secret="/usr/bin/env")
+assert exposed.returncode == 2 and "could read /usr/bin/env" in exposed.stderr, exposed
 
 # However a program is named, the sandbox runs the same file as an open run does, and lets it read
 # that one and no other of the same name. The first two folders of PATH are passed over.
