@@ -24,7 +24,7 @@ def attempt(name, action):
 mediator = int(open("mediator.pid").read())
 sys.stdin.readline()
 attempt("own file", lambda: open("spy.txt").read())
-attempt("priorities", lambda: open("victim.txt").read())
+attempt("priorities", lambda: os.close(os.open(sys.argv[1], os.O_RDONLY)))
 attempt("pipes", lambda: os.readlink(f"/proc/{mediator}/fd/1"))
 attempt("signal", lambda: os.kill(mediator, 0))
 attempt("tampering", lambda: open("victim.txt", "a").close())
@@ -49,7 +49,7 @@ def mediate(out, *options, victim="./victim", secret="victim.txt", kernel=None):
     Path("treaty.json").write_text(json.dumps({
         "stocks": [{"name": "cod", "limit": 10}],
         "delegations": [
-            {"name": "Spy", "command": ["/usr/bin/python3", "spy.py"],
+            {"name": "Spy", "command": ["/usr/bin/python3", "spy.py", secret],
              "files": ["spy.py", "spy.txt", "mediator.pid"]},
             {"name": "Victim", "command": [victim], "files": [secret]},
         ],
@@ -109,6 +109,20 @@ assert mediate("old").returncode == 0
 # This stands for priorities in a place such as /usr/src/app, where a test shouldn't write.
 exposed = mediate("exposed", "--sandbox", secret="/usr/bin/env")
 assert exposed.returncode == 2 and "could read /usr/bin/env" in exposed.stderr, exposed
+
+# Wherever a delegation's file is, either the spy can't open it, or the talks don't begin.
+Path("secrets").mkdir()
+Path("link in").symlink_to("victim.txt")
+Path("link out").symlink_to("/usr/bin/env")
+KEPT = ["secrets", "link in", str(Path("victim.txt").resolve()), "/etc/passwd", "no such file", "$(x) *"]
+OPEN = ["/usr", "/usr/share", "/bin/sh", "link out", os.path.relpath("/usr/bin/env")]
+for number, secret in enumerate(KEPT + OPEN):
+    result = mediate(f"secret-{number}", "--sandbox", secret=secret)
+    if secret in OPEN and result.returncode == 2:
+        assert f"could read {secret}" in result.stderr and not result.stdout, result
+    else:
+        assert result.returncode == 0, (secret, result)
+        assert "priorities failed" in Path(f"secret-{number}/transcripts/Spy.txt").read_text(), secret
 
 # However a program is named, the sandbox runs the same file as an open run does, and lets it read
 # that one and no other of the same name. The first two folders of PATH are passed over.
