@@ -29,6 +29,8 @@ data Options {
 
 Options is cli.Cli { treaty as "TREATY", out as "OUT" }
 
+fn Options.treaty_folder(self) -> Path { "{@treaty.setting().parent_folder()}" }
+
 type Timeout = Duration where it > 0s, "has to be more than 0s"
 
 table Exit     | code: u8 {
@@ -84,8 +86,7 @@ fn hold_talks(terms: Treaty, options: Options) -> Outcome {
     is_sandboxed: options.sandbox,
   }
 
-  treaty_folder = options.treaty.setting().parent_folder()
-  mediator.mediate(terms, "{treaty_folder}", procedure) catch programs.CannotStart(e) {
+  mediator.mediate(terms, options.treaty_folder(), procedure) catch programs.CannotStart(e) {
     delegation = terms.delegations[e.seat]
     message = "can't start {delegation.command[0]} for {delegation.name}: {e.reason}"
     fail CannotBegin { message }
@@ -130,7 +131,9 @@ fn hold_and_publish(terms: Treaty, options: Options, out: Records) -> Exit {
 fn run(options: Options) -> Exit {
   terms = read_treaty(options.treaty)
   if options.sandbox {
-    sandbox.try_out() catch e { fail CannotBegin { message: e.reason } }
+    sandbox.try_out(terms.delegations, options.treaty_folder()) catch e {
+      fail CannotBegin { message: e.reason }
+    }
   }
 
   out = reserve_records(options.out.path())

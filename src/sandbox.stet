@@ -5,6 +5,8 @@
 import exec
 import io
 import json { Json }
+import system
+import ./treaty { Delegation }
 
 const entry_flag = "--enter-sandbox"
 
@@ -37,22 +39,43 @@ fn file_of(program: Str) -> Text? {
 
 pub data Unusable { reason: Text }
 
-// Tries out a sandbox, so that a failure to make one isn't taken for a program that quit.
-pub fn try_out() {
-  if run_in_sandbox(["/bin/sh", "-c", ""]) != 0 {
-    fail Unusable { reason: "can't make a sandbox, which needs a Linux with Landlock turned on" }
+// Fails unless a sandbox can be made, and would keep the treaty's folder and each delegation's
+// files from the other programs. It can't if they lie among the system's own, as in /usr/src.
+pub fn try_out(delegations: [Delegation], folder: Path) {
+  if is_open_to_all(".", folder) {
+    fail Unusable {
+      reason: "even in a sandbox, every program could read the treaty's folder. Move it elsewhere",
+    }
+  }
+
+  for delegation in delegations {
+    for file in delegation.files {
+      if is_open_to_all(file, folder) {
+        fail Unusable {
+          reason: "even in a sandbox, every program could read {file}. Move it elsewhere, or if "
+            + "it's no secret, take it out of the files of {delegation.name}",
+        }
+      }
+    }
   }
 }
 
-// Gives the command none of the treaty's files. Returns its exit code, if it has one.
-fn run_in_sandbox(command: [Text]) -> Int? {
-  child = match exec.start(exec.any_command(wrap(command, []))) {
+// Has a shell in `folder` try to open the path, from a sandbox that's given no files.
+fn is_open_to_all(path: Str, folder: Path) -> Bool {
+  trial = wrap(["/bin/sh", "-c", `if true < "$1"; then exit 3; fi`, "sh", path], [])
+  child = match exec.start(exec.any_command(trial), exec.Start { folder }) {
     :started(started) => started
     :not_runnable => panic("the mediator is a program")
     :failed(cause) => fail Unusable { reason: "can't make a sandbox: {cause}" }
   }
 
-  if exec.wait_for_end(child) is :exited(code) { code } else { none }
+  match exec.wait_for_end(child) {
+    :exited(0) => false
+    :exited(3) => true
+    else => fail Unusable {
+      reason: "can't make a sandbox, which needs a Linux with Landlock turned on",
+    }
+  }
 }
 
 // Returns what to run, if this process was started by a command from `wrap`.
