@@ -124,6 +124,9 @@ fn publish(terms: Treaty, outcome: Outcome, out: Records) -> Exit {
 fn hold_and_publish(terms: Treaty, options: Options, out: Records) -> Exit {
   claim if succeeds { publish called }
 
+  // It can't give up with nothing saved once a draft has gone out.
+  claim if fails { programs.Programs.broadcast never called }
+
   outcome = hold_talks(terms, options)
   tasks.uncanceled(forever, () => publish(terms, outcome, out))
 }
