@@ -5,9 +5,22 @@
   nobody objected, and a reader who knows the method can often tell, from how a price moves, who
   refused the last draft. A swap that's proposed twice, or a vote that lasts until the timeout,
   suggests that somebody was silent. We take "showing" literally. Sending each delegation only its
-  own shares would hide more, but it could then not judge a draft by what its rivals get.
+  own shares would hide more, but it could then not judge a draft by what its rivals get. In the
+  example, Norway's transcript alone gives away 157 of the others' objections: whenever it called a
+  two-way swap better and that wasn't adopted, its partner had said worse.
 - **What stands if no draft is ever adopted?** The opening table does, and the result says that
   nobody voted on it.
+- **Should `--sandbox` be the default?** Without it, rules 4 and 6 hold only for programs that don't
+  attack. One can read another's files, or kill the process that watches it and leave its own
+  running. But the sandbox also bars honest programs that start a process or write a file.
+- **Should a sandboxed program get the operator's environment?** It does, so a token in a variable
+  can end up in that delegation's transcript. Passing only a few variables would stop that, and
+  break programs that need others. Its memory and CPU aren't limited either.
+- **Should the records be saved as the talks go on?** They would then survive a kill or a power cut,
+  but a program outside the sandbox could read another's transcript during the talks.
+- **Should a transcript keep the end of a program's output too?** It keeps the first 8 KiB for each
+  draft, so after a long log it has neither a crash's message nor the line that says that the
+  program exited.
 
 ## Rules that must always hold
 1. Each stock's shares are whole tons, none is negative, and they add up to the stock's limit.
@@ -27,12 +40,14 @@
 - A program that exits, closes its input or leaves 16 MiB of it unread ends the talks, once the open
   vote has closed. An answer that it gave before then counts. A closed input is noticed only after a
   draft has failed to reach it, so one more draft may follow that one.
+- With `--sandbox`, a script whose `#!` line is missing, or names an interpreter that it may not
+  read, counts as a program that quit at the first draft. Its transcript says that it couldn't run.
 - Only the operator is told why the talks ended, on standard error.
 - At the end a program has a second to exit, and another after SIGTERM. Then it's killed, along with
   every process that it started. One whose input pipe is still full gets only the first second.
 - A transcript keeps up to 8 KiB of notes on its program's stray output for each draft.
-- The records are saved only after every program has ended, so SIGKILL, SIGQUIT (Ctrl-\\) or a power
-  cut loses them. A repeated Ctrl-C doesn't. Only the operator's user can read the transcripts.
+- The records are saved only after every program has ended, so SIGKILL, SIGQUIT or a power cut
+  loses them. A repeated Ctrl-C doesn't. Only the operator's user can read the transcripts.
 - A folder that has the records of earlier talks, that another mediator is using or that can't be
   written to is refused. So is one whose transcripts/ is a link that leads out of it.
 - A treaty needs a stock and two delegations. Names have to differ by more than case. A delegation's
