@@ -2,6 +2,7 @@
 """Seats a spy, which gets at the other delegation unless the mediator is given --sandbox."""
 import ctypes
 import errno
+import itertools
 import json
 import os
 import re
@@ -152,3 +153,33 @@ for number, (name, folder) in enumerate(NAMES.items()):
         assert result.returncode == 0 and f"I am {folder}" in transcript, (name, result, transcript)
 
     assert re.findall(r"can read (\w+)", transcript) == [folder], (name, transcript)
+
+runs = itertools.count()
+
+
+def seat_norway(command, files=(), *, sandbox=True, env=None, out=None):
+    """Holds one vote, in the folder talks. Returns the result and Norway's transcript, if any."""
+    out = Path(out or f"norway-{next(runs)}")
+    Path("talks/treaty.json").write_text(json.dumps({
+        "stocks": [{"name": "cod", "limit": 1, "opening": {"Iceland": 1}}],
+        "delegations": [
+            {"name": "Iceland", "command": ["/bin/sh", "-c", "read -r _; echo 1 same; read -r _"]},
+            {"name": "Norway", "command": command, "files": files},
+        ],
+    }))
+    result = subprocess.run(
+        [os.environ["PROGRAM"], "talks/treaty.json", out, "--max-drafts", "1", "--timeout", "20s",
+         *["--sandbox"] * sandbox],
+        capture_output=True, text=True, timeout=40, env=env)
+    transcript = out / "transcripts/Norway.txt"
+    return result, transcript.read_text() if transcript.exists() else None
+
+
+Path("talks").mkdir()
+
+# The operator's token stays out of a sandbox, where the treaty can still set a variable.
+LOG = 'read -r _; echo "$DELEGATION, $MODE, [$OPERATOR_TOKEN]" >&2; echo 1 better; read -r _'
+for sandbox, token in [(False, "abc"), (True, "")]:
+    result, transcript = seat_norway(["env", "MODE=fast", "sh", "-c", LOG], sandbox=sandbox,
+                                     env={**os.environ, "OPERATOR_TOKEN": "abc"})
+    assert result.returncode == 0 and f'logged "Norway, fast, [{token}]"' in transcript, transcript
