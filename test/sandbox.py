@@ -5,6 +5,7 @@ import errno
 import itertools
 import json
 import os
+import random
 import re
 import socket
 import struct
@@ -183,3 +184,38 @@ for sandbox, token in [(False, "abc"), (True, "")]:
     result, transcript = seat_norway(["env", "MODE=fast", "sh", "-c", LOG], sandbox=sandbox,
                                      env={**os.environ, "OPERATOR_TOKEN": "abc"})
     assert result.returncode == 0 and f'logged "Norway, fast, [{token}]"' in transcript, transcript
+
+# Whatever the operator has set, a sandboxed program gets just the listed variables, unchanged. Nor
+# can it find the others in another process, even if it may read /proc.
+Path("talks/variables.py").write_text("""
+import os, sys
+sys.stdin.readline()
+for process in ["self", os.getppid()]:
+    try:
+        for entry in open(f"/proc/{process}/environ", "rb").read().split(b"\\0")[:-1]:
+            print("variable", entry.hex(), file=sys.stderr)
+    except PermissionError:
+        pass
+print("1 better", flush=True)
+sys.stdin.read()
+""")
+Path("open to all").mkdir()
+Path("open to all").chmod(0o777)
+LISTED = {b"PATH": f"relative:{here}/open to all:/usr/bin".encode(), b"HOME": b"/home/a b",
+          b"LANG": b"C.UTF-8", b"TZ": b"", b"TZDIR": b"/zones", b"LC_TIME": b"C",
+          b"LC_": b"a=b\nc", b"LC_own name*": b"\xff", b"LC_\xfe": b"-x"}
+NEAR_MISSES = [near for name in [b"PATH", b"HOME", b"LANG", b"TZ", b"TZDIR", b"DELEGATION"]
+               for near in [name + b"_", b"X" + name, name.lower(), name[:-1]]]
+UNLISTED = NEAR_MISSES + [b"LC", b"LCD", b"lc_all", b"XLC_ALL", b"LANGUAGE", b"PWD", b"TMPDIR", b"USER",
+                          b"TERM", b"LD_LIBRARY_PATH", b"PYTHONPATH", b"STET_TREAT_AS_PRIVATE",
+                          b"DELEGATION", b"a/b", b"*", b"\xff"]
+draw = random.Random(1)
+for share in [1, 0] + [0.5] * 10:
+    listed = {name: value for name, value in LISTED.items() if draw.random() < share}
+    unlisted = {name: b"192.0.2.1" for name in UNLISTED if draw.random() < share}
+    result, transcript = seat_norway(["/usr/bin/python3", "variables.py"], ["variables.py", "/proc"],
+                                     env=listed | unlisted)
+    assert result.returncode == 0, (result, transcript)
+    got = dict(bytes.fromhex(entry).split(b"=", 1) for entry in re.findall(r"variable (\w+)", transcript))
+    expected = listed | {b"DELEGATION": b"Norway"}
+    assert got == expected, sorted(got.items() ^ expected.items())
