@@ -13,9 +13,6 @@
 - **Should `--sandbox` be the default?** Without it, rules 4 and 6 hold only for programs that don't
   attack. One can read another's files, or kill the process that watches it and leave its own
   running. But the sandbox also bars honest programs that start a process or write a file.
-- **Should a sandboxed program get the operator's environment?** It does, so a token in a variable
-  can end up in that delegation's transcript. Passing only a few variables would stop that, and
-  break programs that need others. Its memory and CPU aren't limited either.
 - **Should the records be saved as the talks go on?** They would then survive a kill or a power cut,
   but a program outside the sandbox could read another's transcript during the talks.
 - **Should a transcript keep the end of a program's output too?** It keeps the first 8 KiB for each
@@ -29,6 +26,7 @@
 4. No other delegation is shown my answers, on its pipe or in its transcript.
 5. The talks end with the last draft that everybody accepted, however they end.
 6. No delegation's program can hang the mediator, or outlive it.
+7. A sandboxed program never gets a variable of the operator's beyond those that README.md lists.
 
 ## Other rules
 - A vote closes once everybody has answered, or at the timeout. An objection doesn't close it early.

@@ -13,6 +13,10 @@ const entry_flag = "--enter-sandbox"
 // What a shell returns for a command that it couldn't run.
 const cannot_run = 126
 
+// These, and those that begin with LC_, are the only variables that a program is given. The
+// mediator sets DELEGATION, and the rest are the operator's.
+const passed_variables: List<Text> = ["DELEGATION", "PATH", "HOME", "LANG", "TZ", "TZDIR"]
+
 pub data Request is Json { command: List<Text>, readable: List<Text> }
 
 // Returns a command that runs `command` in a sandbox. Beyond the system's programs and libraries,
@@ -88,8 +92,21 @@ pub fn request() -> Request? {
 pub fn enter(wanted: Request) -> u8 {
   cause = exec.replace_sandboxed(
     exec.any_command(wanted.command),
-    exec.Start { input_permit: exec.any_input() },
+    exec.Start { settings: environment(), input_permit: exec.any_input() },
     exec.Sandbox { readable: :only(wanted.readable) },
   )
   io.report(cannot_run, "mediator: can't run this program in a sandbox: {cause}")
+}
+
+// `inherits: false` won't do, since it drops folders from PATH and lets STET_TREAT_AS_PRIVATE by.
+fn environment() -> List<exec.EnvVar> {
+  var settings: List<exec.EnvVar> = [exec.unset("*"), exec.unset("STET_TREAT_AS_PRIVATE")]
+  for name in Env.names() {
+    is_passed = passed_variables.has(name) or name.starts_with("LC_")
+    if is_passed and Env.get_any(name) is some(value) {
+      settings.push(exec.EnvVar { name: system.any_setting(name), value })
+    }
+  }
+
+  settings
 }
