@@ -100,6 +100,11 @@ fn delegate(program: Str) -> u8 {
       if draft == 2 { tasks.quit(7) }
       say("{draft} {answer}")
     })
+    "crasher" => answer_each((_, _) => {
+      for row in 1..=400 { io.print_error("loading survey row {row}") }
+      io.print_error("no price for cod")
+      tasks.quit(7)
+    })
     else => panic("there's no such program")
   }
 }
@@ -281,6 +286,22 @@ test "a late answer is in its own transcript" with scenarios {
   with_programs("honest", "slow_start", () => {
     _ = mediate()
     expect transcript("South").contains(`"1 better", which came too late to count.`)
+  })
+}
+
+test "after a long log, a transcript still says why its program crashed" with scenarios {
+  with_programs("crasher", "honest", () => {
+    expect mediate().exit_code == 1
+    north = transcript("North")
+    expect north.contains(`row 1"`) and not north.contains(`row 200"`)
+    expect north.contains(
+      "row 400\".\n"
+        + "  Your program logged \"no price for cod\".\n"
+        + "  Your program exited with code 7.\n"
+        + "  You gave no answer."
+    )
+
+    expect north.count("left out") == 1 and north.size < 10_000
   })
 }
 
