@@ -59,6 +59,10 @@ fn make_move(move: Move, draft: Int) {
     :relents => say("{draft} worse\n{draft} better")
     :chatters => say("hmm\n{draft} same")
     :rambles => say("{"x".repeat(5000)}\n{draft} better")
+    :floods => {
+      for number in 1..=9 { say(model.flood_line(number)) }
+      say("{draft} better")
+    }
     :dawdles => {
       _ = tasks.sleep(4900ms)
       say("{draft} better")

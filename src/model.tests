@@ -29,6 +29,7 @@ pub table Move | answer: Answer? {
   relents      | :worse   // It says worse, and then better.
   chatters     | :same    // It first writes a line that isn't a reply.
   rambles      | :better  // It first writes a line that's too long.
+  floods       | :better  // It first writes more than a transcript keeps.
   dawdles      | :better  // It answers just before the timeout.
 }
 
@@ -141,12 +142,22 @@ fn own_lines(move: Move, draft: Int, is_adopted: Bool) -> Text {
     :relents => ["wrote \"{draft} better\", which came after its first answer"]
     :chatters => ["wrote \"hmm\", which isn't a whole reply"]
     :rambles => ["wrote a line that was too long to keep"]
+
+    // Each of these notes has 1 KiB.
+    :floods => [1, 2, 3, 4].map(flood_note)
+      + ["wrote more, which is left out"]
+      + [6, 7, 8, 9].map(flood_note)
   }
 
   said = move.answer.map(answer => "You said {answer.name}.") else "You gave no answer."
   fate = if is_adopted { "Adopted." } else { "Not adopted." }
   notes.map(note => "  Your program {note}.\n").join("") + "  {said} {fate}\n"
 }
+
+// A flood has nine such lines, numbered from 1.
+pub fn flood_line(number: Int) -> Text { "{number}".repeat(975) }
+
+fn flood_note(number: Int) -> Text { "wrote \"{flood_line(number)}\", which isn't a whole reply" }
 
 fn table_text(shares: Shares) -> Text {
   var text = "Tons   cod  ling\n"

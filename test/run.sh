@@ -66,6 +66,7 @@ for flood in 'yes 0 better' 'yes >&2' 'cat /dev/zero'; do
   mediate 1 --timeout 200ms --patience 2
   expect_text printed 'No draft was adopted.'
   [ "$(wc -c < out/transcripts/B.txt)" -lt 30000 ] || fail "$flood filled the transcript"
+  expect_text out/transcripts/B.txt 'Your program had to be stopped.'
 done
 
 # A program that ignores SIGTERM is killed, and so is a process that left its session.
