@@ -15,9 +15,6 @@
   running. But the sandbox also bars honest programs that start a process or write a file.
 - **Should the records be saved as the talks go on?** They would then survive a kill or a power cut,
   but a program outside the sandbox could read another's transcript during the talks.
-- **Should a transcript keep the end of a program's output too?** It keeps the first 8 KiB for each
-  draft, so after a long log it has neither a crash's message nor the line that says that the
-  program exited.
 
 ## Rules that must always hold
 1. Each stock's shares are whole tons, none is negative, and they add up to the stock's limit.
@@ -27,6 +24,8 @@
 5. The talks end with the last draft that everybody accepted, however they end.
 6. No delegation's program can hang the mediator, or outlive it.
 7. A sandboxed program never gets a variable of the operator's beyond those that README.md lists.
+8. However much my program writes, my transcript says how it ended, stays bounded for each draft,
+   and shows nothing of another's program.
 
 ## Other rules
 - A vote closes once everybody has answered, or at the timeout. An objection doesn't close it early.
@@ -43,7 +42,8 @@
 - Only the operator is told why the talks ended, on standard error.
 - At the end a program has a second to exit, and another after SIGTERM. Then it's killed, along with
   every process that it started. One whose input pipe is still full gets only the first second.
-- A transcript keeps up to 8 KiB of notes on its program's stray output for each draft.
+- A note's size is that of its wording in the transcript, without the indent and the newline. The
+  note on how the program ended counts too. Once notes are cut, one of over 4 KiB is never kept.
 - The records are saved only after every program has ended, so SIGKILL, SIGQUIT or a power cut
   loses them. A repeated Ctrl-C doesn't. Only the operator's user can read the transcripts.
 - A folder that has the records of earlier talks, that another mediator is using or that can't be

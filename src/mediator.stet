@@ -80,6 +80,11 @@ pub fn mediate(terms: Treaty, folder: Path, procedure: Procedure) -> Outcome {
         + [Happening.adjournment, :conclusion(result.talks.conclusion())]
   }
 
+  // No note is still waiting to be written out.
+  claim if succeeds {
+    every transcript in result.transcripts.by_seat { transcript.page().waiting.is_empty() }
+  }
+
   // The rest of the history, and every reply, is what the programs were heard to do.
   claim if succeeds { activities(result.history) == Mediator.handle.calls.size }
 
@@ -129,6 +134,7 @@ pub fn mediate(terms: Treaty, folder: Path, procedure: Procedure) -> Outcome {
 // The transcripts don't say why the talks ended, since that may be another delegation's silence.
 fn Mediator.adjourn(edit self) {
   claim identical(@talks.closed, old @talks.closed)
+  claim every transcript in @transcripts.by_seat { transcript.page().waiting.is_empty() }
   claim milestones(@history)
     == milestones(old @history) + [Happening.adjournment, :conclusion(@talks.conclusion())]
 

@@ -54,7 +54,7 @@ spec fn account(terms: Treaty, seat: Seat, history: [Happening]) -> Page {
   words = wording(terms, sighting) else return page
   match sighting {
     :proposal(_, _) | :adjournment | :conclusion(_) => page.with_section(words.bytes)
-    :own_activity(_, _) => page.with_note(words.bytes)
+    :own_activity(_, _) => page.with_note(words)
     :vote(_, _) => page.with_text(words.bytes)
   }
 }

@@ -1,35 +1,35 @@
 // Each delegation's own account of the talks. It has what everybody knows, which is the drafts and
 // whether they were adopted, and beyond that only what this delegation's program did.
 import ./ballot { Answer, Ballot }
+import ./notes { Notes, abridged }
 import ./quotas { Seat }
 
-// How much of a program's stray output is kept for each draft, so that a flood can't fill the
-// memory.
-const max_note_bytes = 8192
-const left_out = "Your program wrote more, which is left out."
-
-pub type Transcript { pub readonly text: Text = "", note_bytes: Size = 0 }
+// Notes wait until some text follows them, since only then is it known which are the last.
+pub type Transcript { pub readonly text: Text = "", waiting: Notes = Notes.new() }
 
 // A transcript as claims see it, and the three ways in which it grows.
-pub spec data Page { text: List<u8>, note_bytes: Int }
+pub spec data Page { text: List<u8>, waiting: List<Text> }
 
-pub spec fn Transcript.page(self) -> Page { Page { text: @text.bytes, note_bytes: @note_bytes } }
+pub spec fn Transcript.page(self) -> Page { Page { text: @text.bytes, waiting: @waiting.all } }
 
 pub spec fn Page.titled(name: [u8]) -> Page {
-  Page { text: "Transcript for ".bytes + name + "\n".bytes, note_bytes: 0 }
+  Page { text: "Transcript for ".bytes + name + "\n".bytes, waiting: [] }
 }
 
-pub spec fn Page.with_text(self, text: [u8]) -> Page { Page { ..self, text: @text + text } }
-
-pub spec fn Page.with_section(self, text: [u8]) -> Page {
-  Page { text: @text + "\n".bytes + text, note_bytes: 0 }
+pub spec fn Page.with_text(self, text: [u8]) -> Page {
+  Page { text: @text + abridged(@waiting) + text, waiting: [] }
 }
 
-pub spec fn Page.with_note(self, line: [u8]) -> Page {
-  if @note_bytes > max_note_bytes { return self }
-  note_bytes = @note_bytes + line.size
-  kept = if note_bytes > max_note_bytes { left_out.bytes } else { line }
-  Page { text: @text + "  ".bytes + kept + "\n".bytes, note_bytes }
+pub spec fn Page.with_section(self, text: [u8]) -> Page { @with_text("\n".bytes + text) }
+
+pub spec fn Page.with_note(self, line: Text) -> Page { Page { ..self, waiting: @waiting + [line] } }
+
+fn Transcript.add(edit self, text: Str) {
+  claim @page() == (old self).page().with_text(text.bytes)
+
+  @text.add(@waiting.text())
+  @text.add(text)
+  @waiting = Notes.new()
 }
 
 pub type Transcripts { pub readonly by_seat: List<Transcript> }
@@ -48,10 +48,7 @@ pub fn Transcripts.announce(edit self, text: Str) {
     @by_seat[seat].page() == (old @by_seat)[seat].page().with_section(text.bytes)
   }
 
-  for edit transcript in @by_seat {
-    transcript.text.add("\n{text}")
-    transcript.note_bytes = 0
-  }
+  for edit transcript in @by_seat { transcript.add("\n{text}") }
 }
 
 // Adds a line to one seat's transcript.
@@ -61,16 +58,9 @@ pub fn Transcripts.note(edit self, seat: Seat, line: Str) {
     if other != seat { @by_seat[other] == old @by_seat[other] }
   }
 
-  claim @by_seat[seat].page() == (old @by_seat)[seat].page().with_note(line.bytes)
+  claim @by_seat[seat].page() == (old @by_seat)[seat].page().with_note(line)
 
-  edit transcript = @by_seat[seat]
-  if transcript.note_bytes > max_note_bytes { return }
-  transcript.note_bytes += line.size
-  if transcript.note_bytes > max_note_bytes {
-    transcript.text.add("  {left_out}\n")
-  } else {
-    transcript.text.add("  {line}\n")
-  }
+  @by_seat[seat].waiting.add(line)
 }
 
 pub fn Transcripts.record_vote(edit self, vote: Ballot) {
@@ -79,12 +69,12 @@ pub fn Transcripts.record_vote(edit self, vote: Ballot) {
   // What a transcript gains depends only on its own seat's answer, and on the draft's fate.
   claim @by_seat.size == old @by_seat.size
   claim every seat in 0..@by_seat.size {
-    @by_seat[seat].text == old @by_seat[seat].text + verdict(vote.answers[seat], vote.is_carried())
-      and @by_seat[seat].note_bytes == old @by_seat[seat].note_bytes
+    @by_seat[seat].page()
+      == (old @by_seat)[seat].page().with_text(verdict(vote.answers[seat], vote.is_carried()).bytes)
   }
 
   is_adopted = vote.is_carried()
-  for seat, answer in vote.answers { @by_seat[seat].text.add(verdict(answer, is_adopted)) }
+  for seat, answer in vote.answers { @by_seat[seat].add(verdict(answer, is_adopted)) }
 }
 
 pub fn verdict(own_answer: Answer?, is_adopted: Bool) -> Text {

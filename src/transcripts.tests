@@ -21,19 +21,22 @@ test "a flood is cut short, until the next section" {
   for _ in 0..1000 { transcripts.note(0, "x".repeat(1000)) }
   transcripts.announce("Draft 2\n")
   transcripts.note(0, "hello")
+  transcripts.announce("Draft 3\n")
 
   text = transcripts.by_seat[0].text
   expect text.size < 9000 and text.count("left out") == 1
-  expect text.ends_with("left out.\n\nDraft 2\n  hello\n")
-  expect transcripts.by_seat[1].text == "Transcript for B\n\nDraft 2\n"
+  last_notes = "  {"x".repeat(1000)}\n".repeat(4)
+  expect text.ends_with("left out.\n{last_notes}\nDraft 2\n  hello\n\nDraft 3\n")
+  expect transcripts.by_seat[1].text == "Transcript for B\n\nDraft 2\n\nDraft 3\n"
 }
 
 test "8 KiB of notes are kept, and one program's flood takes no room from another" {
   var transcripts = Transcripts.new(["A", "B"])
   transcripts.note(0, "x".repeat(8193))
   transcripts.note(1, "x".repeat(8192))
-  expect transcripts.by_seat[0].text.ends_with("left out.\n")
-  expect transcripts.by_seat[1].text == "Transcript for B\n  {"x".repeat(8192)}\n"
+  transcripts.announce("Draft 2\n")
+  expect transcripts.by_seat[0].text.ends_with("left out.\n\nDraft 2\n")
+  expect transcripts.by_seat[1].text == "Transcript for B\n  {"x".repeat(8192)}\n\nDraft 2\n"
 }
 
 // What a section should keep of these notes, worked out with all of them in hand.
