@@ -7,6 +7,7 @@ import json
 import os
 import random
 import re
+import shutil
 import socket
 import struct
 import subprocess
@@ -219,3 +220,31 @@ for share in [1, 0] + [0.5] * 10:
     got = dict(bytes.fromhex(entry).split(b"=", 1) for entry in re.findall(r"variable (\w+)", transcript))
     expected = listed | {b"DELEGATION": b"Norway"}
     assert got == expected, sorted(got.items() ^ expected.items())
+
+CONSENT = "read -r _; echo 1 better; read -r _\n"
+
+
+def put(name, contents, mode=0o755):
+    Path("talks", name).write_bytes(os.fsencode(contents))
+    Path("talks", name).chmod(mode)
+
+
+def check_refused(program, files, complaint):
+    """The talks don't begin, and Norway is named. Nothing is saved, so the folder can be used again."""
+    result, _ = seat_norway([program], files, out="refused")
+    assert (result.returncode, result.stdout) == (2, ""), (program, files, result)
+    assert f"can't start {program} for Norway: " in result.stderr and complaint in result.stderr, result
+    assert ("to the files of Norway" in result.stderr) == ("to the files of Norway" in complaint), result
+    assert not [path for path in Path("refused").rglob("*") if path.is_file()]
+
+
+# A script that can't start isn't blamed for quitting.
+put("own-shell", Path("/bin/sh").read_bytes())
+put("lost", "#!/no/such/python\n" + CONSENT)
+put("bare", CONSENT)
+put("private", "#!./own-shell\n" + CONSENT)
+check_refused("./lost", [], '"/no/such/python" can\'t be run: no such file')
+check_refused("./bare", [], "no #! line")
+check_refused("./private", [], 'Add "./own-shell" to the files of Norway')
+assert seat_norway(["./private"], ["own-shell"], out="refused")[0].returncode == 0
+shutil.rmtree("refused")
