@@ -248,3 +248,80 @@ check_refused("./bare", [], "no #! line")
 check_refused("./private", [], 'Add "./own-shell" to the files of Norway')
 assert seat_norway(["./private"], ["own-shell"], out="refused")[0].returncode == 0
 shutil.rmtree("refused")
+
+# For each way to reach an interpreter, whether it's listed or not, a script either gets its vote or
+# keeps the talks from beginning. The kernel says which scripts can start outside a sandbox.
+SHELL = Path("/bin/sh").read_bytes()
+loader = re.search(rb"/lib[\w/.-]*ld-[\w.-]+", SHELL)[0]
+put("loader", Path(os.fsdecode(loader)).read_bytes())
+put("needs-loader", SHELL.replace(loader, b"./loader".ljust(len(loader), b"\0"), 1))
+put("foreign", SHELL[:18] + b"\xff\xff" + SHELL[20:])  # This is for no known processor.
+put("damaged", SHELL[:40])
+put("not-runnable", SHELL, 0o644)
+put("nested", '#!./own-shell\n. "$1"\n')
+put("empty", "")
+os.mkfifo("talks/pipe", 0o755)
+Path("talks/tools").mkdir()
+put("tools/shell", SHELL)
+Path("talks/link").symlink_to("tools/shell")
+
+# Each has the files that it needs, and what's said if they're left out or it can't start at all.
+INTERPRETERS = {
+    "/bin/sh": ([], None),
+    "/usr/bin/env sh": ([], None),
+    "own-shell": (["own-shell"], 'Add "own-shell" to the files of Norway'),
+    f"{here}/talks/own-shell": (["own-shell"], f'Add "{here}/talks/own-shell" to the files of Norway'),
+    "./link": (["tools"], 'Add "./link" to the files of Norway'),
+    "./nested": (["nested", "own-shell"], 'Add "./nested" and "./own-shell" to the files of Norway'),
+    "./needs-loader": (["needs-loader", "loader"], 'can\'t load "./needs-loader"'),
+    "./foreign": (["foreign"], 'can\'t load "./foreign"'),
+    "./damaged": (["damaged"], 'can\'t load "./damaged"'),
+    "./script": ([], "too many interpreters"),
+    "./bare": (["bare"], '"./bare" has no #! line'),
+    "./empty": (["empty"], '"./empty" has no #! line'),
+    "./lost": (["lost"], '"/no/such/python" can\'t be run: no such file'),
+    "sh": ([], '"sh" can\'t be run: no such file'),
+    "/bin/sh\r": ([], "can't be run: no such file"),
+    "/\udcff": ([], "can't be run: no such file"),
+    "./not-runnable": (["not-runnable"], '"./not-runnable" can\'t be run'),
+    "./tools": (["tools"], '"./tools" can\'t be run'),
+    "./pipe": ([], '"./pipe" can\'t be run'),
+    "/" * 300 + "bin/sh": ([], "is too long"),
+    "": ([], "no #! line"),
+}
+for interpreter, (needed, complaint) in INTERPRETERS.items():
+    for before, after in [("", ""), (" \t", "\t ")]:
+        put("script", f"#!{before}{interpreter}{after}\n{CONSENT}")
+        try:
+            subprocess.run(["./script"], cwd="talks", stdin=subprocess.DEVNULL, capture_output=True)
+            can_start = True
+        except OSError:
+            can_start = False
+
+        if needed or not can_start:
+            check_refused("./script", [], complaint)
+        if can_start:
+            result, transcript = seat_norway(["./script"], needed)
+            assert result.returncode == 0 and "You said better" in transcript, (interpreter, result)
+        elif needed:
+            check_refused("./script", needed, complaint)
+
+# The same goes for a script that's found in PATH, and for a program that's no script.
+os.environ["PATH"] += f":{here}/talks"
+check_refused("private", [], 'Add "./own-shell" to the files of Norway')
+check_refused("./damaged", [], "can't load")
+check_refused("./needs-loader", [], "can't load")
+
+# A program that does start has quit, even if it acts just like a sandbox that couldn't run it.
+for name, code in [("mimic", 101), ("mimic", 126), ("exe", 0)]:
+    put(name, f"""#!/bin/sh
+echo "stopped: Exec: the program can't be run inside its sandbox" >&2
+exit {code}
+""")
+    result, transcript = seat_norway([f"./{name}"])
+    assert result.returncode == 1 and f"exited with code {code}." in transcript, (result, transcript)
+
+put("through-env", "#!/usr/bin/env no-such-command\n")
+for command in [["env", "no-such-command"], ["./through-env"]]:
+    result, transcript = seat_norway(command)
+    assert result.returncode == 1 and "exited with code 127." in transcript, (result, transcript)
