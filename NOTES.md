@@ -26,6 +26,7 @@
 7. A sandboxed program never gets a variable of the operator's beyond those that README.md lists.
 8. However much my program writes, my transcript says how it ended, stays bounded for each draft,
    and shows nothing of another's program.
+9. A script that the sandbox can't start never leaves a result.
 
 ## Other rules
 - A vote closes once everybody has answered, or at the timeout. An objection doesn't close it early.
@@ -37,8 +38,9 @@
 - A program that exits, closes its input or leaves 16 MiB of it unread ends the talks, once the open
   vote has closed. An answer that it gave before then counts. A closed input is noticed only after a
   draft has failed to reach it, so one more draft may follow that one.
-- With `--sandbox`, a script whose `#!` line is missing, or names an interpreter that it may not
-  read, counts as a program that quit at the first draft. Its transcript says that it couldn't run.
+- With `--sandbox`, each program is first started on trial in its sandbox, with no arguments or
+  pipes, and killed at once. A binary that can't start is refused, as a script is. So may be a
+  program named `exe` that exits at once with code 101 or 126, since a failed start looks the same.
 - Only the operator is told why the talks ended, on standard error.
 - At the end a program has a second to exit, and another after SIGTERM. Then it's killed, along with
   every process that it started. One whose input pipe is still full gets only the first second.

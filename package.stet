@@ -6,4 +6,4 @@ limits src/main.stet
   may read anything
   may edit $2
   may run anything
-  only src/programs, src/sandbox may use programs
+  only src/interpreters, src/programs, src/sandbox may use programs

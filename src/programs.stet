@@ -6,6 +6,7 @@ import io
 import streams { LineReader }
 import system
 import tasks
+import ./interpreters
 import ./quotas { Seat }
 import ./sandbox
 import ./treaty { Delegation }
@@ -58,9 +59,13 @@ pub fn Programs.start(delegations: [Delegation], folder: Path, is_sandboxed: Boo
     }
 
     if is_sandboxed {
-      // Otherwise a missing program would be noticed only after the talks had begun.
+      // Otherwise a program that can't start would be noticed only after the talks had begun.
       exec.check_exists(exec.any_command(words), options) catch cause {
         fail CannotStart { seat, reason: "{cause}" }
+      }
+
+      interpreters.check_start(words[0], delegation, folder) catch e {
+        fail CannotStart { seat, reason: e.reason }
       }
 
       words = sandbox.wrap(words, delegation.files)

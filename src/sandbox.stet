@@ -13,6 +13,9 @@ const entry_flag = "--enter-sandbox"
 // What a shell returns for a command that it couldn't run.
 const cannot_run = 126
 
+// What the copy exits with if the kernel won't run the program once it's inside the sandbox.
+const aborted = 101
+
 // These, and those that begin with LC_, are the only variables that a program is given. The
 // mediator sets DELEGATION, and the rest are the operator's.
 const passed_variables: List<Text> = ["DELEGATION", "PATH", "HOME", "LANG", "TZ", "TZDIR"]
@@ -29,7 +32,7 @@ pub fn wrap(command: [Text], files: [Text]) -> List<Text> {
 
 // The file that starting this program runs. Unlike `exec.which`, a start skips the relative folders
 // in PATH.
-fn file_of(program: Str) -> Text? {
+pub fn file_of(program: Str) -> Text? {
   if program.contains("/") { return program }
   for folder in (try Env.get("PATH")).split(':') {
     if not folder.starts_with("/") { continue }
@@ -64,21 +67,52 @@ pub fn try_out(delegations: [Delegation], folder: Path) {
   }
 }
 
-// Has a shell in `folder` try to open the path, from a sandbox that's given no files.
-fn is_open_to_all(path: Str, folder: Path) -> Bool {
-  trial = wrap(["/bin/sh", "-c", `if true < "$1"; then exit 3; fi`, "sh", path], [])
-  child = match exec.start(exec.any_command(trial), exec.Start { folder }) {
-    :started(started) => started
-    :not_runnable => panic("the mediator is a program")
-    :failed(cause) => fail Unusable { reason: "can't make a sandbox: {cause}" }
-  }
+fn is_open_to_all(path: Str, folder: Path) -> Bool { can_read(path, [], folder) }
 
-  match exec.wait_for_end(child) {
+// Has a shell in `folder` try to open the path, from a sandbox that's given these files.
+pub fn can_read(path: Str, files: [Text], folder: Path) -> Bool {
+  shell: List<Text> = ["/bin/sh", "-c", `if true < "$1"; then exit 3; fi`, "sh", path]
+  match exec.wait_for_end(start_trial(shell, files, exec.Start { folder })) {
     :exited(0) => false
     :exited(3) => true
     else => fail Unusable {
       reason: "can't make a sandbox, which needs a Linux with Landlock turned on",
     }
+  }
+}
+
+// Whether the kernel will start this program in a sandbox that's given these files. To find out,
+// it's started with no arguments or pipes, and killed at once.
+pub fn can_start(program: Str, files: [Text], folder: Path) -> Bool {
+  (watched, held) = match Exec.pipe() {
+    :ok(read_end, write_end) => (read_end, write_end)
+    :failed(cause) => fail Unusable { reason: "can't make a sandbox: {cause}" }
+  }
+
+  // The copy's end of the pipe closes as it becomes the program, or as it exits.
+  child = start_trial([program], files, exec.Start {
+    folder,
+    extra_fds: [held.id()],
+    group: :new_session,
+    settings: [exec.unset("DELEGATION")],
+    input_permit: exec.any_input(),
+  })
+
+  Net.close(held)
+  _ = watched.next() catch e { fail Unusable { reason: "can't try it in a sandbox: {e}" } }
+
+  // A program can exit just as the copy does, but the process has then taken the program's name.
+  // Where /proc won't tell, the exit code has to do.
+  is_renamed = (io.read_text("/proc/{Exec.pid(child)}/comm") != "exe\n") catch _ { false }
+  ending = exec.stop(child, :kill, 0s)
+  is_renamed or (ending != :exited(aborted) and ending != :exited(cannot_run))
+}
+
+fn start_trial(command: [Text], files: [Text], options: exec.Start) -> exec.Child {
+  match exec.start(exec.any_command(wrap(command, files)), options) {
+    :started(child) => child
+    :not_runnable => panic("the mediator is a program")
+    :failed(cause) => fail Unusable { reason: "can't make a sandbox: {cause}" }
   }
 }
 

@@ -258,6 +258,7 @@ put("needs-loader", SHELL.replace(loader, b"./loader".ljust(len(loader), b"\0"),
 put("foreign", SHELL[:18] + b"\xff\xff" + SHELL[20:])  # This is for no known processor.
 put("damaged", SHELL[:40])
 put("not-runnable", SHELL, 0o644)
+put("locked", SHELL, 0o011)  # Only root's privileges let its owner run it.
 put("nested", '#!./own-shell\n. "$1"\n')
 put("empty", "")
 os.mkfifo("talks/pipe", 0o755)
@@ -311,6 +312,10 @@ os.environ["PATH"] += f":{here}/talks"
 check_refused("private", [], 'Add "./own-shell" to the files of Norway')
 check_refused("./damaged", [], "can't load")
 check_refused("./needs-loader", [], "can't load")
+
+# A sandbox gives up root's privileges, so listing this interpreter doesn't help.
+put("script", "#!./locked\n" + CONSENT)
+check_refused("./script", ["locked"], "denied")
 
 # A program that does start has quit, even if it acts just like a sandbox that couldn't run it.
 for name, code in [("mimic", 101), ("mimic", 126), ("exe", 0)]:
