@@ -70,6 +70,14 @@ fn make_move(move: Move, draft: Int) {
   }
 }
 
+// Stands in for the shell that tries to open a path from a sandbox, where all of /usr is open.
+fn probe_sandbox() -> u8 {
+  request = sandbox.request() else panic("the mediator starts itself only to enter a sandbox")
+  path = request.command[request.command.size - 1]
+  real_path = io.real_path(system.any_path(path)) catch _ { return 0 }
+  if real_path.starts_with("/usr/") { 3 } else { 0 }
+}
+
 fn delegate(program: Str) -> u8 {
   match program {
     "scripted" => follow_script()
@@ -109,6 +117,7 @@ fn delegate(program: Str) -> u8 {
       io.print_error("no price for cod")
       tasks.quit(7)
     })
+    "/proc/self/exe" => probe_sandbox()
     else => panic("there's no such program")
   }
 }
@@ -210,6 +219,20 @@ test "the talks don't begin if the treaty, an option or a program is wrong" with
     write_file("treaty.json", `{"stocks":[],"delegations":[]}`)
     expect mediate()
       == CommandResult { exit_code: 2, stderr: "mediator: treaty.json: there has to be a stock\n" }
+  })
+}
+
+// A script can't try this, since it would have to write under /usr.
+test "a treaty isn't sandboxed in a folder that every program could read" with scenarios {
+  with_programs("honest", "honest", () => {
+    write_file("/usr/src/app/treaty.json", treaty_with("honest", "honest"))
+    expect run_command("/usr/src/app/treaty.json out --sandbox") == CommandResult {
+      exit_code: 2,
+      stderr: "mediator: even in a sandbox, every program could read the treaty's folder. "
+        + "Move it elsewhere\n",
+    }
+
+    expect not io.exists("out")
   })
 }
 

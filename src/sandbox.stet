@@ -49,6 +49,8 @@ pub data Unusable { reason: Text }
 // Fails unless a sandbox can be made, and would keep the treaty's folder and each delegation's
 // files from the other programs. It can't if they lie among the system's own, as in /usr/src.
 pub fn try_out(delegations: [Delegation], folder: Path) {
+  claim if succeeds { is_open_to_all(".", folder) returned false }
+
   if is_open_to_all(".", folder) {
     fail Unusable {
       reason: "even in a sandbox, every program could read the treaty's folder. Move it elsewhere",
