@@ -1,20 +1,6 @@
 # Notes
 ## Open questions
-- **May a delegation infer another's answers?** The mediator never shows them, but the spec has it
-  circulate whole drafts that it chooses from those answers. So an adoption tells everyone that
-  nobody objected, and a reader who knows the method can often tell, from how a price moves, who
-  refused the last draft. A swap that's proposed twice, or a vote that lasts until the timeout,
-  suggests that somebody was silent. We take "showing" literally. Sending each delegation only its
-  own shares would hide more, but it could then not judge a draft by what its rivals get. In the
-  example, Norway's transcript alone gives away 157 of the others' objections: whenever it called a
-  two-way swap better and that wasn't adopted, its partner had said worse.
-- **What stands if no draft is ever adopted?** The opening table does, and the result says that
-  nobody voted on it.
-- **Should `--sandbox` be the default?** Without it, rules 4 and 6 hold only for programs that don't
-  attack. One can read another's files, or kill the process that watches it and leave its own
-  running. But the sandbox also bars honest programs that start a process or write a file.
-- **Should the records be saved as the talks go on?** They would then survive a kill or a power cut,
-  but a program outside the sandbox could read another's transcript during the talks.
+None.
 
 ## Rules that must always hold
 1. Each stock's shares are whole tons, none is negative, and they add up to the stock's limit.
@@ -27,6 +13,8 @@
 8. However much my program writes, my transcript says how it ended, stays bounded for each draft,
    and shows nothing of another's program.
 9. A script that the sandbox can't start never leaves a result.
+
+README.md's "Limits" says where rules 4 to 6 stop.
 
 ## Other rules
 - A vote closes once everybody has answered, or at the timeout. An objection doesn't close it early.
@@ -46,8 +34,7 @@
   every process that it started. One whose input pipe is still full gets only the first second.
 - A note's size is that of its wording in the transcript, without the indent and the newline. The
   note on how the program ended counts too. Once notes are cut, one of over 4 KiB is never kept.
-- The records are saved only after every program has ended, so SIGKILL, SIGQUIT or a power cut
-  loses them. A repeated Ctrl-C doesn't. Only the operator's user can read the transcripts.
+- A repeated Ctrl-C doesn't lose the records. Only the operator's user can read the transcripts.
 - A folder that has the records of earlier talks, that another mediator is using or that can't be
   written to is refused. So is one whose transcripts/ is a link that leads out of it.
 - A treaty needs a stock and two delegations. Names have to differ by more than case. A delegation's
