@@ -11,6 +11,8 @@ const left_out = "Your program wrote more, which is left out."
 pub spec fn abridged(lines: [Text]) -> [u8] { indented(kept(lines)) }
 
 spec fn kept(lines: [Text]) -> [Text] {
+  claim if size_of(lines) <= 8192 { result == lines } else { result.has(left_out) }
+
   // However much was written, it stays small, and a short last note such as the exit is in it.
   claim size_of(result) <= 8192 + left_out.size
   claim if lines.last() is some(line) and line.size <= 4096 { result.last() == line }
