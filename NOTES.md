@@ -13,6 +13,8 @@ None.
 8. However much my program writes, my transcript says how it ended, stays bounded for each draft,
    and shows nothing of another's program.
 9. A script that the sandbox can't start never leaves a result.
+10. Every table that's proposed, printed or saved keeps every term, however the talks end.
+11. No term moves a ton from the opening table without everybody's consent.
 
 README.md's "Limits" says where rules 4 to 6 stop.
 
@@ -39,5 +41,13 @@ README.md's "Limits" says where rules 4 to 6 stop.
   written to is refused. So is one whose transcripts/ is a link that leads out of it.
 - A treaty needs a stock and two delegations. Names have to differ by more than case. A delegation's
   name is a file name, so it has no slash, no leading dot and at most 200 bytes.
-- In an even opening, the first delegations each get one of the tons left over. A delegation that an
-  `opening` leaves out starts with none of that stock.
+- In an even opening, the first delegations that the stock is open to each get one of the tons left
+  over. A delegation that an `opening` leaves out starts with none of that stock.
+- A term's names have to match the treaty's exactly, in case too. A null bound or `stocks` counts as
+  left out, as a null `opening` does.
+- A bound in tons is a JSON number with only digits. A percentage has a digit on each side of any
+  point, and no sign or space. A ceiling may be more than its stocks' limits.
+- A floor is compared with its ceiling in tons, after rounding. So "50%" to "50%" of 101 t is refused.
+- Of several terms that are wrongly written, the error names only the first.
+- A stock of 0 t may be closed to everybody. If one with tons is, and it has an `opening`, that's
+  reported as a broken opening.
