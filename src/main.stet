@@ -42,14 +42,14 @@ table Exit     | code: u8 {
 
 // What's printed and saved is the outcome of the talks, and there's no other way to print or save.
 claim before io.write_stdout(printed) {
-  any mediator.mediate(terms, _, _) returned outcome {
-    printed == report.conclusion(terms, outcome.talks.conclusion()).bytes
+  any mediator.mediate(treaty, _, _) returned outcome {
+    printed == report.conclusion(treaty, outcome.talks.conclusion()).bytes
   }
 }
 
 claim before Records.save(_, named, saved) {
-  any mediator.mediate(terms, _, _) returned outcome {
-    identical(named, terms) and identical(saved, outcome)
+  any mediator.mediate(treaty, _, _) returned outcome {
+    identical(named, treaty) and identical(saved, outcome)
   }
 }
 
@@ -77,7 +77,7 @@ fn reserve_records(folder: Path) -> Records {
   }
 }
 
-fn hold_talks(terms: Treaty, options: Options) -> Outcome {
+fn hold_talks(treaty: Treaty, options: Options) -> Outcome {
   procedure = Procedure {
     timeout: options.timeout,
     patience: options.patience,
@@ -86,16 +86,16 @@ fn hold_talks(terms: Treaty, options: Options) -> Outcome {
     is_sandboxed: options.sandbox,
   }
 
-  mediator.mediate(terms, options.treaty_folder(), procedure) catch programs.CannotStart(e) {
-    delegation = terms.delegations[e.seat]
+  mediator.mediate(treaty, options.treaty_folder(), procedure) catch programs.CannotStart(e) {
+    delegation = treaty.delegations[e.seat]
     message = "can't start {delegation.command[0]} for {delegation.name}: {e.reason}"
     fail CannotBegin { message }
   }
 }
 
 // Saves the outcome and prints it. Each is tried even if the other fails.
-fn publish(terms: Treaty, outcome: Outcome, out: Records) -> Exit {
-  proved require outcome.talks.opening == terms.opening
+fn publish(treaty: Treaty, outcome: Outcome, out: Records) -> Exit {
+  proved require outcome.talks.opening == treaty.opening
 
   // However the talks ended, both are tried, and the exit code says if either was lost.
   claim Records.save.calls.size == 1 and io.write_stdout.calls.size == 1
@@ -106,14 +106,14 @@ fn publish(terms: Treaty, outcome: Outcome, out: Records) -> Exit {
     :interrupted | :broken_off(_, _) => :broken_off
   }
 
-  out.save(terms, outcome) catch e {
+  out.save(treaty, outcome) catch e {
     tell_operator("can't save the records: {e}")
     exit = :output_lost
   }
 
   drafts = outcome.talks.drafts.with_noun("draft", "drafts")
-  tell_operator("the talks ended after {drafts}: {report.reason_for(terms, outcome.ending)}")
-  io.write_stdout(report.conclusion(terms, outcome.talks.conclusion())) catch e {
+  tell_operator("the talks ended after {drafts}: {report.reason_for(treaty, outcome.ending)}")
+  io.write_stdout(report.conclusion(treaty, outcome.talks.conclusion())) catch e {
     tell_operator("can't print the agreement: {e}")
     exit = :output_lost
   }
@@ -121,20 +121,20 @@ fn publish(terms: Treaty, outcome: Outcome, out: Records) -> Exit {
   exit
 }
 
-fn hold_and_publish(terms: Treaty, options: Options, out: Records) -> Exit {
+fn hold_and_publish(treaty: Treaty, options: Options, out: Records) -> Exit {
   claim if succeeds { publish called }
 
   // It can't give up with nothing saved once a draft has gone out.
   claim if fails { programs.Programs.broadcast never called }
 
-  outcome = hold_talks(terms, options)
-  tasks.uncanceled(forever, () => publish(terms, outcome, out))
+  outcome = hold_talks(treaty, options)
+  tasks.uncanceled(forever, () => publish(treaty, outcome, out))
 }
 
 fn run(options: Options) -> Exit {
-  terms = read_treaty(options.treaty)
+  treaty = read_treaty(options.treaty)
   if options.sandbox {
-    sandbox.try_out(terms.delegations, options.treaty_folder()) catch e {
+    sandbox.try_out(treaty.delegations, options.treaty_folder()) catch e {
       fail CannotBegin { message: e.reason }
     }
   }
@@ -142,7 +142,7 @@ fn run(options: Options) -> Exit {
   out = reserve_records(options.out.path())
 
   // A signal ends the talks early, but their records are still saved.
-  interruption.cancel_at_signal(() => hold_and_publish(terms, options, out) catch e { refuse(e) })
+  interruption.cancel_at_signal(() => hold_and_publish(treaty, options, out) catch e { refuse(e) })
 }
 
 fn refuse(failure: CannotBegin) -> Exit {

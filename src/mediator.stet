@@ -35,7 +35,7 @@ pub data Outcome {
 }
 
 type Mediator {
-  terms: read Treaty,
+  treaty: read Treaty,
   procedure: Procedure,
   talks: Talks,
   transcripts: Transcripts,
@@ -45,9 +45,9 @@ type Mediator {
   absences: Map<Seat, Absence> = Map(),
   history: ProofOnly<List<Happening>> = proof_only([]),
 }
-  claim @talks.seats == @terms.delegations.size and @talks.opening == @terms.opening
+  claim @talks.seats == @treaty.delegations.size and @talks.opening == @treaty.opening
   claim @silences.size == @talks.seats
-  claim are_private(@transcripts, @terms, @history)
+  claim are_private(@transcripts, @treaty, @history)
   claim every method except [handle] {
     activities(@history) == activities(old @history) + Mediator.handle.calls.size
   }
@@ -63,17 +63,17 @@ type Mediator {
   }
 
 // Runs the programs in `folder`, and holds the talks. Every program has ended when this returns.
-pub fn mediate(terms: Treaty, folder: Path, procedure: Procedure) -> Outcome {
+pub fn mediate(treaty: Treaty, folder: Path, procedure: Procedure) -> Outcome {
   // The outcome has every vote that was held, so none that adopted a draft is forgotten.
   claim if succeeds {
-    result.talks.opening == terms.opening
-      and result.talks.seats == terms.delegations.size
+    result.talks.opening == treaty.opening
+      and result.talks.seats == treaty.delegations.size
       and result.talks.closed.size == Talks.close_vote.calls.size
   }
 
   // Each transcript is an account of what its own seat may know of the history, which has every
   // draft and its vote, once and in order.
-  claim if succeeds { are_private(result.transcripts, terms, result.history) }
+  claim if succeeds { are_private(result.transcripts, treaty, result.history) }
   claim if succeeds {
     milestones(result.history)
       == minutes(result.talks.closed)
@@ -109,15 +109,15 @@ pub fn mediate(terms: Treaty, folder: Path, procedure: Procedure) -> Outcome {
       and every seat in 0..state.seats { missed_in_a_row(state.closed, seat) < procedure.patience }
   }
 
-  seats = terms.delegations.size
-  var first_pages = Transcripts.new(terms.delegations.map(delegation => Text(delegation.name)))
-  first_pages.announce(report.opening(terms))
+  seats = treaty.delegations.size
+  var first_pages = Transcripts.new(treaty.delegations.map(delegation => Text(delegation.name)))
+  first_pages.announce(report.opening(treaty))
   var mediator = Mediator {
-    terms,
+    treaty,
     procedure,
-    talks: Talks.new(terms.opening, seats),
+    talks: Talks.new(treaty.opening, seats),
     transcripts: first_pages,
-    programs: Programs.start(terms.delegations, folder, procedure.is_sandboxed),
+    programs: Programs.start(treaty.delegations, folder, procedure.is_sandboxed),
     silences: List.filled(seats, 0),
   }
 
@@ -146,7 +146,7 @@ fn Mediator.adjourn(edit self) {
   })
 
   conclusion = @talks.conclusion()
-  @transcripts.announce(report.conclusion(@terms, conclusion))
+  @transcripts.announce(report.conclusion(@treaty, conclusion))
   @history = proof_only(@history + [Happening.conclusion(conclusion)])
 }
 
@@ -173,7 +173,7 @@ fn Mediator.negotiate(edit self) -> Ending {
     milestones(@history) == minutes(@talks.closed)
   }
 
-  var swaps = Search.new(@terms.opening, @talks.seats, @procedure.seed)
+  var swaps = Search.new(@treaty.opening, @talks.seats, @procedure.seed)
   loop {
     invariant @is_counting_truly()
 
@@ -197,15 +197,15 @@ fn Mediator.put_to_vote(edit self, swap: [Transfer]) -> Ballot {
   }
 
   // They compare it with the table in force, from which it differs by just this swap.
-  claim before protocol.question_line(terms, _, current, proposed) {
-    identical(terms, old @terms)
+  claim before protocol.question_line(treaty, _, current, proposed) {
+    identical(treaty, old @treaty)
       and current == (old @talks).agreement()
       and differs_by(proposed, current, swap)
   }
 
   // The transcripts word the same swap, under the same number.
-  claim before report.proposal(terms, number, worded) {
-    identical(terms, old @terms) and worded == swap and number == old @talks.drafts + 1
+  claim before report.proposal(treaty, number, worded) {
+    identical(treaty, old @treaty) and worded == swap and number == old @talks.drafts + 1
   }
 
   claim before Programs.broadcast(_, line) {
@@ -222,9 +222,9 @@ fn Mediator.put_to_vote(edit self, swap: [Transfer]) -> Ballot {
     == milestones(old @history) + [Happening.proposal(result.draft, copy swap), :vote(result)]
 
   draft = @talks.propose(swap)
-  @transcripts.announce(report.proposal(@terms, draft.ballot.draft, swap))
+  @transcripts.announce(report.proposal(@treaty, draft.ballot.draft, swap))
   @history = proof_only(@history + [Happening.proposal(draft.ballot.draft, draft.swap)])
-  question = protocol.question_line(@terms, draft.ballot.draft, @talks.agreement(), draft.quotas)
+  question = protocol.question_line(@treaty, draft.ballot.draft, @talks.agreement(), draft.quotas)
   for seat in @programs.broadcast(question) { @note_absence(seat, :stopped_reading) }
 
   // An objection doesn't end the vote early, since the others could tell that from the timing.

@@ -40,18 +40,18 @@ spec fn seen_by(seat: Seat, happening: Happening) -> Sighting? {
 }
 
 // Whether each transcript is, byte for byte, an account of just what its seat may know.
-pub spec fn are_private(transcripts: Transcripts, terms: Treaty, history: [Happening]) -> Bool {
-  transcripts.by_seat.size == terms.delegations.size and every seat in 0..terms.delegations.size {
-    transcripts.by_seat[seat].page() == account(terms, seat, history)
+pub spec fn are_private(transcripts: Transcripts, treaty: Treaty, history: [Happening]) -> Bool {
+  transcripts.by_seat.size == treaty.delegations.size and every seat in 0..treaty.delegations.size {
+    transcripts.by_seat[seat].page() == account(treaty, seat, history)
   }
 }
 
 // It reads the history only through `seen_by`.
-spec fn account(terms: Treaty, seat: Seat, history: [Happening]) -> Page {
-  latest = history.last() else return first_page(terms, seat)
-  page = account(terms, seat, history[..history.size - 1])
+spec fn account(treaty: Treaty, seat: Seat, history: [Happening]) -> Page {
+  latest = history.last() else return first_page(treaty, seat)
+  page = account(treaty, seat, history[..history.size - 1])
   sighting = seen_by(seat, latest) else return page
-  words = wording(terms, sighting) else return page
+  words = wording(treaty, sighting) else return page
   match sighting {
     :proposal(_, _) | :adjournment | :conclusion(_) => page.with_section(words.bytes)
     :own_activity(_, _) => page.with_note(words)
@@ -59,21 +59,21 @@ spec fn account(terms: Treaty, seat: Seat, history: [Happening]) -> Page {
   }
 }
 
-spec fn first_page(terms: Treaty, seat: Seat) -> Page {
-  name = terms.delegations.get(seat).map(delegation => delegation.name.bytes) else []
-  Page.titled(name).with_section(opening_words(terms).map(words => words.bytes) else [])
+spec fn first_page(treaty: Treaty, seat: Seat) -> Page {
+  name = treaty.delegations.get(seat).map(delegation => delegation.name.bytes) else []
+  Page.titled(name).with_section(opening_words(treaty).map(words => words.bytes) else [])
 }
 
 // These two are optional because a proof can't assume that code which builds a text returns.
-fn opening_words(terms: Treaty) -> Text? { report.opening(terms) }
+fn opening_words(treaty: Treaty) -> Text? { report.opening(treaty) }
 
-fn wording(terms: Treaty, sighting: Sighting) -> Text? {
+fn wording(treaty: Treaty, sighting: Sighting) -> Text? {
   match sighting {
-    :proposal(draft, swap) => report.proposal(terms, draft, swap)
+    :proposal(draft, swap) => report.proposal(treaty, draft, swap)
     :own_activity(activity, hearing) => report.note(activity, hearing)
     :vote(own_answer, is_adopted) => transcripts.verdict(own_answer, is_adopted)
     :adjournment => report.adjournment
-    :conclusion(conclusion) => report.conclusion(terms, conclusion)
+    :conclusion(conclusion) => report.conclusion(treaty, conclusion)
   }
 }
 

@@ -12,66 +12,66 @@ pub type NamedShares = Map<Text, Map<Text, Int>>
 pub data Question is Json { draft: Int, current: NamedShares, proposed: NamedShares }
 
 // Whether `named` has each of the table's shares under the right names, and nothing else.
-pub spec fn lists(named: NamedShares, terms: Treaty, table: Quotas) -> Bool {
-  named.size == terms.stock_names.size and every stock, name in terms.stock_names {
+pub spec fn lists(named: NamedShares, treaty: Treaty, table: Quotas) -> Bool {
+  named.size == treaty.stock_names.size and every stock, name in treaty.stock_names {
     named.get(name) is some(shares)
       and table.stocks.get(stock) is some(division)
-      and lists_division(shares, terms, division)
+      and lists_division(shares, treaty, division)
   }
 }
 
-spec fn lists_division(shares: Map<Text, Int>, terms: Treaty, division: Division) -> Bool {
-  shares.size == terms.delegations.size and every seat, delegation in terms.delegations {
+spec fn lists_division(shares: Map<Text, Int>, treaty: Treaty, division: Division) -> Bool {
+  shares.size == treaty.delegations.size and every seat, delegation in treaty.delegations {
     shares.get(delegation.name) is some(tons) and division.shares.get(seat) == tons
   }
 }
 
-pub fn named_shares(terms: Treaty, table: Quotas) -> NamedShares {
-  proved require has_same_limits(table, terms.opening)
-  claim lists(result, terms, table)
+pub fn named_shares(treaty: Treaty, table: Quotas) -> NamedShares {
+  proved require has_same_limits(table, treaty.opening)
+  claim lists(result, treaty, table)
 
   var named = NamedShares()
   for stock, division in table.stocks {
-    invariant every later in stock..table.stocks.size { not named.has(terms.stock_names[later]) }
+    invariant every later in stock..table.stocks.size { not named.has(treaty.stock_names[later]) }
 
-    named[terms.stock_names[stock]] = shares_by_name(terms, division)
+    named[treaty.stock_names[stock]] = shares_by_name(treaty, division)
   }
 
   named
 }
 
-fn shares_by_name(terms: Treaty, division: Division) -> Map<Text, Int> {
-  proved require division.shares.size == terms.delegations.size
-  claim lists_division(result, terms, division)
+fn shares_by_name(treaty: Treaty, division: Division) -> Map<Text, Int> {
+  proved require division.shares.size == treaty.delegations.size
+  claim lists_division(result, treaty, division)
 
   var shares = Map<Text, Int>()
   for seat, tons in division.shares {
-    invariant every other, delegation in terms.delegations {
+    invariant every other, delegation in treaty.delegations {
       shares.get(delegation.name)
         == if other < seat { some(Int(division.shares[other])) } else { none }
     }
 
-    shares[terms.delegations[seat].name] = tons
+    shares[treaty.delegations[seat].name] = tons
   }
 
   shares
 }
 
 // Returns the line that every delegation is sent. It's given no answers, so it can't show any.
-pub fn question_line(terms: Treaty, draft: Int, current: Quotas, proposed: Quotas) -> Text {
-  proved require has_same_limits(current, terms.opening)
-    and has_same_limits(proposed, terms.opening)
+pub fn question_line(treaty: Treaty, draft: Int, current: Quotas, proposed: Quotas) -> Text {
+  proved require has_same_limits(current, treaty.opening)
+    and has_same_limits(proposed, treaty.opening)
   claim any json.encode<Question>(question) returned text {
     result == text + "\n"
       and question.draft == draft
-      and lists(question.current, terms, current)
-      and lists(question.proposed, terms, proposed)
+      and lists(question.current, treaty, current)
+      and lists(question.proposed, treaty, proposed)
   }
 
   question = Question {
     draft,
-    current: named_shares(terms, current),
-    proposed: named_shares(terms, proposed),
+    current: named_shares(treaty, current),
+    proposed: named_shares(treaty, proposed),
   }
 
   json.encode(question) + "\n"

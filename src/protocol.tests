@@ -1,4 +1,5 @@
 import ./quotas { Transfer }
+import ./treaty { parse }
 
 const treaty_file = `
   {
@@ -8,10 +9,10 @@ const treaty_file = `
   `
 
 test "a question is one line of JSON with both tables" {
-  terms = treaty.parse(treaty_file)
-  proposed = terms.opening.after([Transfer { stock: 0, from: 0, to: 1, tons: 2 }])
+  treaty = parse(treaty_file)
+  proposed = treaty.opening.after([Transfer { stock: 0, from: 0, to: 1, tons: 2 }])
     else panic("A holds 5 tons")
-  expect question_line(terms, 7, terms.opening, proposed)
+  expect question_line(treaty, 7, treaty.opening, proposed)
     == `{"draft":7,"current":{"cod":{"A":5,"Å \"B\"":5}},"proposed":{"cod":{"A":3,"Å \"B\"":7}}}`
       + "\n"
 }

@@ -44,50 +44,50 @@ fn try_saving_in(folder: Path) {
 }
 
 // The agreement is saved last, so a folder that has it has every transcript too.
-pub fn Records.save(self, terms: Treaty, outcome: Outcome) {
-  proved require outcome.talks.opening == terms.opening
+pub fn Records.save(self, treaty: Treaty, outcome: Outcome) {
+  proved require outcome.talks.opening == treaty.opening
 
   // Each transcript is saved under its own delegation's name, and none is left out.
   claim before io.save_private(path, text) {
     seat = io.save_private.calls.size
-    seat < terms.delegations.size
+    seat < treaty.delegations.size
       and seat < outcome.transcripts.by_seat.size
-      and path == @transcript_path(terms.delegations[seat].name)
+      and path == @transcript_path(treaty.delegations[seat].name)
       and text == outcome.transcripts.by_seat[seat].text.bytes
   }
 
   claim before io.save(_, text, _) {
-    io.save_private.calls.size == terms.delegations.size
+    io.save_private.calls.size == treaty.delegations.size
       and io.save_private never failed
-      and text == agreement_text(terms, outcome.talks.conclusion()).bytes
+      and text == agreement_text(treaty, outcome.talks.conclusion()).bytes
   }
 
   claim if succeeds { io.save returned _ }
   claim never uses files except [io.save, io.save_private]
 
-  for seat, delegation in terms.delegations {
+  for seat, delegation in treaty.delegations {
     invariant io.save_private.calls.size == seat
 
     transcript = outcome.transcripts.by_seat[seat]
     io.save_private(@transcript_path(delegation.name), transcript.text)
   }
 
-  io.save("{@folder}/agreement.json", agreement_text(terms, outcome.talks.conclusion()))
+  io.save("{@folder}/agreement.json", agreement_text(treaty, outcome.talks.conclusion()))
 }
 
 fn Records.transcript_path(self, name: Str) -> Path { "{@folder}/transcripts/{name}.txt" }
 
-fn agreement_text(terms: Treaty, conclusion: Conclusion) -> Text {
-  proved require has_same_limits(conclusion.quotas, terms.opening)
+fn agreement_text(treaty: Treaty, conclusion: Conclusion) -> Text {
+  proved require has_same_limits(conclusion.quotas, treaty.opening)
   claim any json.encode<Agreement>(saved) returned text {
     result == json.pretty(text) + "\n"
       and saved.draft == conclusion.draft
-      and protocol.lists(saved.shares, terms, conclusion.quotas)
+      and protocol.lists(saved.shares, treaty, conclusion.quotas)
   }
 
   agreement = Agreement {
     draft: conclusion.draft,
-    shares: protocol.named_shares(terms, conclusion.quotas),
+    shares: protocol.named_shares(treaty, conclusion.quotas),
   }
 
   json.pretty(json.encode(agreement)) + "\n"

@@ -11,12 +11,14 @@ import ./treaty { Treaty }
 
 pub const adjournment = "The talks ended.\n"
 
-pub fn opening(terms: Treaty) -> Text { "The opening table\n\n{quota_table(terms, terms.opening)}" }
+pub fn opening(treaty: Treaty) -> Text {
+  "The opening table\n\n{quota_table(treaty, treaty.opening)}"
+}
 
 // Has a row for each delegation, and a column for each stock.
-fn quota_table(terms: Treaty, table: Quotas) -> Text {
-  var rows: List<List<Text>> = [["Tons"] + terms.stock_names]
-  for seat, delegation in terms.delegations {
+fn quota_table(treaty: Treaty, table: Quotas) -> Text {
+  var rows: List<List<Text>> = [["Tons"] + treaty.stock_names]
+  for seat, delegation in treaty.delegations {
     shares = table.stocks.map(division => division.shares[seat].with_commas())
     rows.push([Text(delegation.name)] + shares)
   }
@@ -28,12 +30,12 @@ fn quota_table(terms: Treaty, table: Quotas) -> Text {
   )
 }
 
-pub fn proposal(terms: Treaty, draft: Int, swap: [Transfer]) -> Text {
+pub fn proposal(treaty: Treaty, draft: Int, swap: [Transfer]) -> Text {
   var text = "Draft {draft}\n"
   for transfer in swap {
-    giver = terms.delegations[transfer.from].name
-    taker = terms.delegations[transfer.to].name
-    stock = terms.stock_names[transfer.stock]
+    giver = treaty.delegations[transfer.from].name
+    taker = treaty.delegations[transfer.to].name
+    stock = treaty.stock_names[transfer.stock]
     text.add("  {giver} gives {taker} {transfer.tons.with_commas()} t of {stock}.\n")
   }
 
@@ -68,23 +70,23 @@ fn ignored_line(line: [u8], hearing: Hearing?) -> Text {
 fn quoted(line: [u8]) -> Text { "\"{printf.replace_control_chars(line.utf8_lossy())}\"" }
 
 // The table that the talks ended with, and which draft it was.
-pub fn conclusion(terms: Treaty, outcome: Conclusion) -> Text {
+pub fn conclusion(treaty: Treaty, outcome: Conclusion) -> Text {
   heading = match outcome.draft {
     some(draft) => "The agreement is draft {draft}, the last that everybody accepted."
     none => "No draft was adopted. The opening table stands, and nobody voted on it."
   }
 
-  "{heading}\n\n{quota_table(terms, outcome.quotas)}"
+  "{heading}\n\n{quota_table(treaty, outcome.quotas)}"
 }
 
 // This is for the operator alone, since it may name a delegation that fell silent.
-pub fn reason_for(terms: Treaty, ending: Ending) -> Text {
+pub fn reason_for(treaty: Treaty, ending: Ending) -> Text {
   match ending {
     :settled => "there are no more swaps to try"
     :out_of_drafts => "that's the limit, which --max-drafts can raise"
     :interrupted => "they were interrupted"
     :broken_off(seat, absence) =>
-      "the program of {terms.delegations[seat].name} {describe(absence)}"
+      "the program of {treaty.delegations[seat].name} {describe(absence)}"
   }
 }
 
