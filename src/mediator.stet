@@ -115,7 +115,7 @@ pub fn mediate(treaty: Treaty, folder: Path, procedure: Procedure) -> Outcome {
   var mediator = Mediator {
     treaty,
     procedure,
-    talks: Talks.new(treaty.opening, seats),
+    talks: Talks.new(treaty.opening, seats, []),
     transcripts: first_pages,
     programs: Programs.start(treaty.delegations, folder, procedure.is_sandboxed),
     silences: List.filled(seats, 0),

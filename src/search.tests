@@ -7,7 +7,7 @@ data Outcome { table: Quotas, drafts: Int }
 // Runs the search to its end, among delegations that each want a higher score.
 fn negotiate(opening: Quotas, seed: u64, score: fn(Quotas, Seat) -> F64) -> Outcome {
   seats = opening.stocks[0].shares.size
-  var state = Talks.new(opening, seats), search = Search.new(opening, seats, seed)
+  var state = Talks.new(opening, seats, []), search = Search.new(opening, seats, seed)
   while search.next(state.agreement()) is some(swap) {
     draft = state.propose(swap)
     for seat in 0..seats {
@@ -153,7 +153,7 @@ test "every swap can be made in talks of any shape, with stocks of any size" (
   objectors: [u8; 16],
   seed: u64,
 ) {
-  var state = Talks.new(even_table(limits, seats), seats)
+  var state = Talks.new(even_table(limits, seats), seats, [])
   var search = Search.new(state.opening, seats, seed)
   while state.drafts < 200 and search.next(state.agreement()) is some(swap) {
     // One seat objects, or nobody does if this is past the last seat.

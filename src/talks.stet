@@ -2,6 +2,7 @@
 // only place where a draft can be adopted, so the search that proposes swaps needs no proof.
 import ./ballot { Ballot, Heard, Hearing, Reply, hearing_of }
 import ./quotas { Quotas, Seat, Transfer, differs_by, has_same_limits }
+import ./terms { Term, keeps_terms }
 
 // `quotas` is the table in force, with the swap made.
 pub data Draft { swap: List<Transfer>, quotas: Quotas, ballot: Ballot }
@@ -13,6 +14,7 @@ pub data Conclusion { draft: Int?, quotas: Quotas }
 pub type Talks {
   pub readonly seats: Size,
   pub readonly opening: Quotas,
+  pub readonly terms: List<Term>,
   // How many drafts have been proposed. They are numbered from 1.
   pub readonly drafts: Size = 0,
   pub readonly open: Draft? = none,
@@ -36,8 +38,14 @@ pub type Talks {
       and draft.ballot.answers.size == @seats
       and draft.ballot.has_consent()
   }
-  // The limits and the seats are fixed for the whole of the talks.
-  claim every method { @opening == old @opening and @seats == old @seats }
+  // No table breaks a term, whether or not anybody would like it to.
+  claim keeps_terms(@opening, @terms)
+  claim if @open is some(draft) { keeps_terms(draft.quotas, @terms) }
+  claim if @last_adopted is some(draft) { keeps_terms(draft.quotas, @terms) }
+  // The limits, the seats and the terms are fixed for the whole of the talks.
+  claim every method {
+    @opening == old @opening and @seats == old @seats and @terms == old @terms
+  }
   // Only the close of a vote adds to the history, and nothing else changes it.
   claim every method except [close_vote] { identical(@closed, old @closed) }
   // A draft's number is never used again.
@@ -67,11 +75,12 @@ spec fn Draft.was_answered_by(self, seat: Seat) -> Bool {
   @ballot.answers.get(seat) is some(some(_))
 }
 
-pub fn Talks.new(opening: Quotas, seats: Size) -> Talks {
+pub fn Talks.new(opening: Quotas, seats: Size, terms: [Term]) -> Talks {
+  proved require keeps_terms(opening, terms)
   claim result.opening == opening and result.seats == seats and result.last_adopted is none
-  claim result.drafts == 0
+  claim result.drafts == 0 and result.terms == terms
 
-  Talks { seats, opening }
+  Talks { seats, opening, terms: copy terms }
 }
 
 // The table in force.
@@ -96,7 +105,7 @@ pub fn Talks.conclusion(self) -> Conclusion {
     if draft.ballot.is_carried() { draft.ballot.draft <= (result.draft else 0) }
   }
 
-  claim has_same_limits(result.quotas, @opening)
+  claim has_same_limits(result.quotas, @opening) and keeps_terms(result.quotas, @terms)
 
   Conclusion { draft: @last_adopted?.ballot.draft, quotas: @agreement() }
 }
@@ -109,6 +118,7 @@ pub fn Talks.propose(edit self, swap: [Transfer]) -> Draft {
   claim result.swap == swap and differs_by(result.quotas, @agreement(), swap)
 
   proposed = @agreement().after(swap) else panic("a swap only moves tons that its givers hold")
+  if not @terms.all(term => term.is_kept_by(proposed)) { panic("a swap keeps every term") }
   @drafts += 1
   draft = Draft { swap: copy swap, quotas: proposed, ballot: Ballot.new(@drafts, @seats) }
   @open = draft

@@ -1,7 +1,11 @@
+import sim
+import tasks
 import ./ballot { Answer }
 import ./quotas { Division }
 
-fn two_seats() -> Talks { Talks.new(Quotas { stocks: [Division.even(100, 2)] }, 2) }
+fn two_seats(terms: [Term] = []) -> Talks {
+  Talks.new(Quotas { stocks: [Division.even(100, 2)] }, 2, terms)
+}
 
 const one_ton = [Transfer { stock: 0, from: 0, to: 1, tons: 1 }]
 
@@ -33,4 +37,17 @@ test "consent that comes after the vote counts for neither that draft nor the ne
   _ = talks.hear(1, Reply { draft: 2, answer: :better })
   _ = talks.close_vote()
   expect talks.last_adopted is none and talks.agreement() == talks.opening
+}
+
+test "a draft may reach a bound, but can't cross it" {
+  var talks = two_seats([Term { seats: [0], stocks: [0], at_least: 49 }])
+  expect talks.propose(one_ton).quotas.stocks[0].shares == [49, 51]
+  for seat in 0..2 { _ = talks.hear(seat, Reply { draft: 1, answer: :better }) }
+  _ = talks.close_vote()
+
+  sim.allow_panics(1)
+  expect tasks.isolated(() => {
+    var later = copy talks
+    later.propose(one_ton).quotas
+  }) fails tasks.StopReport { .. }
 }

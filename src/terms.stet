@@ -1,0 +1,45 @@
+// The treaty's public terms, which every quota table has to keep.
+import ./quotas { Quotas, Seat }
+
+// Bounds on all the tons that these seats hold of these stocks. Both are inclusive. A sum over
+// several stocks may not fit in an Int.
+pub data Term {
+  seats: List<Seat>,
+  stocks: List<Size>,
+  at_least: i128? = none,
+  at_most: i128? = none,
+}
+
+// The sum that a term bounds.
+pub spec fn tons_held(table: Quotas, term: Term) -> Int {
+  term.stocks.sum(stock => term.seats.sum(seat => {
+    table.stocks.get(stock)?.shares.get(seat) else 0
+  }))
+}
+
+pub spec fn keeps_term(table: Quotas, term: Term) -> Bool {
+  (if term.at_least is some(floor) { tons_held(table, term) >= floor })
+    and if term.at_most is some(ceiling) { tons_held(table, term) <= ceiling }
+}
+
+pub spec fn keeps_terms(table: Quotas, terms: [Term]) -> Bool {
+  every term in terms { keeps_term(table, term) }
+}
+
+pub fn Term.sum_in(self, table: Quotas) -> i128 {
+  claim result == tons_held(table, self)
+
+  var total: i128 = 0
+  for stock in @stocks {
+    for seat in @seats { total += table.share(stock, seat) }
+  }
+
+  total
+}
+
+pub fn Term.is_kept_by(self, table: Quotas) -> Bool {
+  claim result == keeps_term(table, self)
+
+  sum = @sum_in(table)
+  (@at_least else sum) <= sum <= (@at_most else sum)
+}
