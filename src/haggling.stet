@@ -4,6 +4,7 @@
 // the rates multiply to 1. So a deal can exist only while the rates that they have refused multiply
 // to less than 1, and each new offer shares that room evenly. With two traders, this is bisection.
 import ./ballot { Answer }
+import ./leeway { Cap, Leeway, trim }
 import ./quotas { Quotas, Seat, Tons, Transfer }
 
 // Haggling stops once there is less than 1% of room between what the traders have refused.
@@ -45,36 +46,61 @@ pub fn Market.rate_to_beat(self, table: Quotas, trade: Trade) -> F64 {
 // Whether a deal may exist among traders whose rates to beat multiply to this.
 pub fn has_room(product: F64) -> Bool { product * least_room < 1.0 }
 
-// Returns the largest swap that beats every trader's rate by about the same factor, if there is
-// one.
-pub fn Market.offer(self, table: Quotas, ring: Ring) -> List<Transfer>? {
+// Returns the largest swap within the terms that beats every trader's rate by about the same
+// factor, if there is one.
+pub fn Market.offer(self, table: Quotas, leeway: Leeway, ring: Ring) -> List<Transfer>? {
   to_beat = ring.map(trade => @rate_to_beat(table, trade))
   var product = 1.0
   for rate in to_beat { product *= rate }
   if not has_room(product) { return none }
+
+  whole_supply = List.filled_by(ring.size, at => Transfer {
+    stock: ring[at].gives,
+    from: ring[at].seat,
+    to: ring[(at + 1) % ring.size].seat,
+    tons: @supply(table, ring[at].gives, ring[at].seat),
+  })
+
+  caps = leeway.caps_on(whole_supply)
+  most = trim(whole_supply, caps)
+  if most.any(transfer => transfer.tons == 0) { return none }
 
   // How much each trader gives, relative to the others.
   markup = product.pow(-1.0 / F64(ring.size))
   var weights: List<F64> = [1.0]
   for at in 1..ring.size { weights.push(weights[at - 1] / (to_beat[at] * markup)) }
 
-  supplies = ring.map(trade => @supply(table, trade.gives, trade.seat))
+  in_proportion(weights, most, caps, to_beat)
+}
+
+// Returns the largest part of `most` that has about these proportions, meets the caps and beats the
+// rates.
+fn in_proportion(weights: [F64], most: [Transfer], caps: [Cap], to_beat: [F64]) -> List<Transfer>? {
   var scale = F64.infinity(), least_weight = F64.infinity()
   for at, weight in weights {
-    scale = min(scale, F64(supplies[at]) / weight)
+    scale = min(scale, F64(most[at].tons) / weight)
     least_weight = min(least_weight, weight)
   }
 
   // Rounding hurts the smallest transfer most, so that one is exact and the rest follow from it.
-  largest = (least_weight * scale).round().to_int_clamped(1, Int.max_value())
+  var largest = (least_weight * scale).round().to_int_clamped(1, Int.max_value())
+  for cap in caps {
+    other = cap.offset_by else continue
+    excess = (weights[cap.at] - weights[other]) / least_weight
+
+    // This rounds up, so that the first swap to be tried is trimmed to end right on the bound.
+    if excess > 0.0 {
+      largest = (F64(cap.tons) / excess).ceil().to_int_clamped(0, largest)
+    }
+  }
+
   for size in reverse max(1, largest - sizes_to_try + 1)..=largest {
-    swap = List.filled_by(ring.size, at => Transfer {
-      stock: ring[at].gives,
-      from: ring[at].seat,
-      to: ring[(at + 1) % ring.size].seat,
-      tons: (F64(size) * weights[at] / least_weight).round().to_int_clamped(1, supplies[at]),
+    rounded = List.filled_by(most.size, at => Transfer {
+      ..most[at],
+      tons: (F64(size) * weights[at] / least_weight).round().to_int_clamped(1, most[at].tons),
     })
 
+    swap = trim(rounded, caps)
     if beats_every_rate(swap, to_beat) { return swap }
   }
 
@@ -119,11 +145,14 @@ fn Market.rule_out(edit self, trade: Trade, rate: F64) {
 // A transfer with nothing in return, for tons that their holder can't use.
 pub data Gift { stock: Size, from: Seat, to: Seat }
 
-// Returns none if the giver has nothing to give, or has already refused to part with this stock.
-pub fn Market.offer_gift(self, table: Quotas, gift: Gift) -> List<Transfer>? {
+// Returns none if the giver has already refused to part with this stock, or has none that the terms
+// let it give.
+pub fn Market.offer_gift(self, table: Quotas, leeway: Leeway, gift: Gift) -> List<Transfer>? {
+  if @valued.has((gift.from, gift.stock)) { return none }
   tons = @supply(table, gift.stock, gift.from)
-  if tons == 0 or @valued.has((gift.from, gift.stock)) { return none }
-  [Transfer { stock: gift.stock, from: gift.from, to: gift.to, tons }]
+  whole_supply = [Transfer { stock: gift.stock, from: gift.from, to: gift.to, tons }]
+  swap = trim(whole_supply, leeway.caps_on(whole_supply))
+  if swap[0].tons == 0 { none } else { swap }
 }
 
 pub fn Market.learn_from_gift(edit self, gift: Gift, answers: [Answer?]) {

@@ -6,10 +6,10 @@
 import ./quotas { Quotas, Tons, Transfer }
 import ./terms { Term }
 
-pub type Leeway { terms: [Term], sums: List<i128> }
+pub type Leeway { terms: List<Term>, sums: List<i128> }
 
 pub fn Leeway.new(terms: [Term], table: Quotas) -> Leeway {
-  Leeway { terms, sums: terms.map(term => term.sum_in(table)) }
+  Leeway { terms: copy terms, sums: terms.map(term => term.sum_in(table)) }
 }
 
 // The transfer at `at` may move this many tons, on top of those that the one at `offset_by` moves.

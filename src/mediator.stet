@@ -173,7 +173,7 @@ fn Mediator.negotiate(edit self) -> Ending {
     milestones(@history) == minutes(@talks.closed)
   }
 
-  var swaps = Search.new(@treaty.opening, @talks.seats, @procedure.seed)
+  var swaps = Search.new(@treaty.opening, @talks.seats, @talks.terms, @procedure.seed)
   loop {
     invariant @is_counting_truly()
 

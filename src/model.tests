@@ -51,7 +51,7 @@ pub data Expected {
 pub fn predict(rounds: [Round], patience: Int, seed: u64) -> Expected {
   var expected = Expected { transcripts: names.map(name => "Transcript for {name}\n") }
   var shares = copy opening_shares, adopted: Int? = none, drafts = 0
-  var swaps = Search.new(as_quotas(shares), 3, seed)
+  var swaps = Search.new(as_quotas(shares), 3, [], seed)
   expected.add_to_all("\nThe opening table\n\n{table_text(shares)}")
 
   while drafts < rounds.size and absence(rounds[..drafts], patience) is none {

@@ -7,7 +7,9 @@
 import random
 import ./ballot { Ballot }
 import ./haggling { Gift, Market, Ring, Trade, has_room }
+import ./leeway { Leeway }
 import ./quotas { Quotas, Seat, Tons, Transfer }
+import ./terms { Term }
 
 // The stocks that change hands in a swap, in order around its ring.
 type Route = List<Size>
@@ -21,6 +23,7 @@ type Lead = ring(Ring) | gift(Gift)
 
 pub type Search {
   seats: Size,
+  terms: List<Term>,
   rng: random.Rng,
   // The lots for each pass, from the largest to the smallest.
   lot_sizes: List<List<Tons>>,
@@ -37,7 +40,7 @@ pub type Search {
   is_retrying: Bool = false,
 }
 
-pub fn Search.new(opening: Quotas, seats: Size, seed: u64) -> Search {
+pub fn Search.new(opening: Quotas, seats: Size, terms: [Term], seed: u64) -> Search {
   var lots = opening.stocks.map(division => division.limit)
   var lot_sizes: List<List<Tons>> = [lots]
   while lots.any(lot => lot > 1) {
@@ -45,20 +48,22 @@ pub fn Search.new(opening: Quotas, seats: Size, seed: u64) -> Search {
     lot_sizes.push(lots)
   }
 
-  Search { seats, rng: random.new(seed), lot_sizes }
+  Search { seats, terms: copy terms, rng: random.new(seed), lot_sizes }
 }
 
 fn smaller_lot(lot: Tons) -> Tons {
   lot.ceil_div(if lot > 16 { 4 } else { 2 })
 }
 
-// Returns the swap to propose next, or none if there's nothing left to try.
+// Returns the swap to propose next, or none if there's nothing left to try. The table has to keep
+// the terms, and still does once the swap is made.
 pub fn Search.next(edit self, table: Quotas) -> List<Transfer>? {
+  leeway = Leeway.new(@terms, table)
   loop {
     if @leads.last() is some(lead) {
       offer = match lead {
-        :ring(ring) => @market.offer(table, ring)
-        :gift(gift) => @market.offer_gift(table, gift)
+        :ring(ring) => @market.offer(table, leeway, ring)
+        :gift(gift) => @market.offer_gift(table, leeway, gift)
       }
 
       if offer is some(swap) { return swap }

@@ -1,13 +1,23 @@
 import ./ballot { Answer, Reply }
 import ./quotas { Division }
+import ./samples { Sketch, terms_around }
 import ./talks { Talks }
 
 data Outcome { table: Quotas, drafts: Int }
 
 // Runs the search to its end, among delegations that each want a higher score.
 fn negotiate(opening: Quotas, seed: u64, score: fn(Quotas, Seat) -> F64) -> Outcome {
+  negotiate_within([], opening, seed, score)
+}
+
+fn negotiate_within(
+  terms: [Term],
+  opening: Quotas,
+  seed: u64,
+  score: fn(Quotas, Seat) -> F64,
+) -> Outcome {
   seats = opening.stocks[0].shares.size
-  var state = Talks.new(opening, seats, []), search = Search.new(opening, seats, seed)
+  var state = Talks.new(opening, seats, terms), search = Search.new(opening, seats, terms, seed)
   while search.next(state.agreement()) is some(swap) {
     draft = state.propose(swap)
     for seat in 0..seats {
@@ -108,7 +118,7 @@ test "the smallest and largest stocks are handled" {
 
 test "a swap that meets with silence is proposed once more, and then dropped" {
   opening = even_table([100], 2)
-  var search = Search.new(opening, 2, 1), swaps = List<List<Transfer>>()
+  var search = Search.new(opening, 2, [], 1), swaps = List<List<Transfer>>()
   for draft in 1..=4 {
     swap = search.next(opening) else panic("each seat has a gift to offer")
     search.learn(swap, Ballot.new(draft, 2))
@@ -126,7 +136,7 @@ test "whatever the answers, every swap can be made, and refusals end the search"
   seed: u64,
 ) {
   var table = even_table(limits.map(limit => Tons(limit)), 3)
-  var search = Search.new(table, 3, seed), draft = 0
+  var search = Search.new(table, 3, [], seed), draft = 0
   while search.next(table) is some(swap) {
     proposed = table.after(swap) else panic("a giver doesn't hold its tons")
     expect proposed != table and draft < 10_000
@@ -145,16 +155,20 @@ test "whatever the answers, every swap can be made, and refusals end the search"
 
 type SeatCount = Int where 2 <= it <= 5
 type Limits = List<Tons> where 1 <= it.size <= 4
+type Sketches = List<Sketch> where it.size <= 4
 
-// A swap that couldn't be made would be a panic, and the talks would end with no records.
+// A swap that couldn't be made, or that broke a term, would be a panic, and the talks would end
+// with no records.
 test "every swap can be made in talks of any shape, with stocks of any size" (
   limits: Limits,
   seats: SeatCount,
+  sketches: Sketches,
   objectors: [u8; 16],
   seed: u64,
 ) {
-  var state = Talks.new(even_table(limits, seats), seats, [])
-  var search = Search.new(state.opening, seats, seed)
+  opening = even_table(limits, seats)
+  var state = Talks.new(opening, seats, terms_around(opening, sketches))
+  var search = Search.new(opening, seats, state.terms, seed)
   while state.drafts < 200 and search.next(state.agreement()) is some(swap) {
     // One seat objects, or nobody does if this is past the last seat.
     objector = Int(objectors[state.drafts % 16]) % (seats + 1)
@@ -194,4 +208,58 @@ test "nobody loses, and no good swap between two delegations is left" (
       }
     }
   }
+}
+
+test "tons that their holder doesn't care about are given up to the bound" (seed: u64) {
+  term = each(
+    Term { seats: [0], stocks: [0], at_most: 777 },
+    Term { seats: [0], stocks: [0, 1], at_most: 777 },
+    Term { seats: [1, 2], stocks: [0], at_least: 123 },
+  )
+
+  outcome = negotiate_within([term], even_table([900, 0], 3), seed, (table, seat) => {
+    if seat == 0 { worth(table, seat, [1]) } else { 0.0 }
+  })
+
+  expect outcome.table.share(0, 0) == 777
+}
+
+test "a swap that would cross a bound is cut down at the same rate" (seed: u64) {
+  prices: List<List<Int>> = [[3, 1], [1, 3]]
+  floor = Term { seats: [1], stocks: [0], at_least: 400 }
+  outcome = negotiate_within([floor], even_table([1000, 1000], 2), seed, (table, seat) => {
+    worth(table, seat, prices[seat])
+  })
+
+  expect outcome.table.share(0, 1) == 400 and 534 <= outcome.table.share(1, 1) <= 800
+}
+
+test "an uneven swap is cut down to what a bound on both its stocks allows" (seed: u64) {
+  // Seat 0 sells cod for over 4 t of ling, and seat 1 pays up to 6 t, so each ton adds about 4 t.
+  prices: List<List<Int>> = [[4, 1], [6, 1]]
+  spare = each(4, 5, 100)
+  ceiling = Term { seats: [0], stocks: [0, 1], at_most: 10_000 + spare }
+  outcome = negotiate_within([ceiling], even_table([10_000, 10_000], 2), seed, (table, seat) => {
+    worth(table, seat, prices[seat])
+  })
+
+  expect ceiling.sum_in(outcome.table) > 10_000 + spare - 3
+}
+
+test "a bloc on its bound still trades within itself" (seed: u64) {
+  prices: List<List<Int>> = [[3, 1], [1, 3], [1, 1]]
+  pins = [0, 1].map(stock => Term { seats: [0, 1], stocks: [stock], at_least: 200, at_most: 200 })
+  outcome = negotiate_within(pins, even_table([300, 300], 3), seed, (table, seat) => {
+    worth(table, seat, prices[seat])
+  })
+
+  expect outcome.table.rows() == [[200, 0, 100], [0, 200, 100]]
+}
+
+test "terms that no swap could break change no draft" (prices: [[Price; 3]; 3], seed: u64) {
+  opening = even_table([30, 6000, 900], 3)
+  score = prices.map(row => row.map(price => Int(price)))
+  loose = Term { seats: [0], stocks: [0, 1, 2], at_least: 0, at_most: 6930 }
+  expect negotiate_within([loose], opening, seed, (draft, seat) => worth(draft, seat, score[seat]))
+    == negotiate(opening, seed, (draft, seat) => worth(draft, seat, score[seat]))
 }
