@@ -3,6 +3,9 @@
 // A trader's *rate* is the tons that it gets for each ton that it gives. Around a ring of traders
 // the rates multiply to 1. So a deal can exist only while the rates that they have refused multiply
 // to less than 1, and each new offer shares that room evenly. With two traders, this is bisection.
+//
+// An offer that would cross a term's bound is made smaller. If it adds to a sum that's already on
+// its bound, no size will do, so some traders go ton for ton and the others share the room.
 import ./ballot { Answer }
 import ./leeway { Cap, Leeway, trim }
 import ./quotas { Quotas, Seat, Tons, Transfer }
@@ -47,7 +50,7 @@ pub fn Market.rate_to_beat(self, table: Quotas, trade: Trade) -> F64 {
 pub fn has_room(product: F64) -> Bool { product * least_room < 1.0 }
 
 // Returns the largest swap within the terms that beats every trader's rate by about the same
-// factor, if there is one.
+// factor, or failing that has traders go ton for ton, if there is one.
 pub fn Market.offer(self, table: Quotas, leeway: Leeway, ring: Ring) -> List<Transfer>? {
   to_beat = ring.map(trade => @rate_to_beat(table, trade))
   var product = 1.0
@@ -65,12 +68,44 @@ pub fn Market.offer(self, table: Quotas, leeway: Leeway, ring: Ring) -> List<Tra
   most = trim(whole_supply, caps)
   if most.any(transfer => transfer.tons == 0) { return none }
 
-  // How much each trader gives, relative to the others.
   markup = product.pow(-1.0 / F64(ring.size))
-  var weights: List<F64> = [1.0]
-  for at in 1..ring.size { weights.push(weights[at - 1] / (to_beat[at] * markup)) }
+  weights = weights_at(to_beat.map(rate => rate * markup))
+  if in_proportion(weights, most, caps, to_beat) is some(swap) { return swap }
+  if caps.all(cap => cap.offset_by is none) { return none }
 
-  in_proportion(weights, most, caps, to_beat)
+  for even in ton_for_ton_weights(to_beat) {
+    if in_proportion(even, most, caps, to_beat) is some(swap) { return swap }
+  }
+
+  none
+}
+
+// How much each trader gives at these rates, relative to the others.
+fn weights_at(rates: [F64]) -> List<F64> {
+  var weights: List<F64> = [1.0]
+  for at in 1..rates.size { weights.push(weights[at - 1] / rates[at]) }
+  weights
+}
+
+// The weights with each one of three traders going ton for ton, and then with all of them doing so.
+// Those that have refused that rate are passed over.
+fn ton_for_ton_weights(to_beat: [F64]) -> List<List<F64>> {
+  var choices = List<List<F64>>()
+  if to_beat.size == 3 {
+    for at, rate in to_beat {
+      (next, last) = ((at + 1) % 3, (at + 2) % 3)
+      product = to_beat[next] * to_beat[last]
+      if rate >= 1.0 or not has_room(product) { continue }
+
+      // This trader gives just what the last one gives it, and the other two share the room.
+      var weights = List.filled(3, 1.0)
+      weights[next] = product.sqrt() / to_beat[next]
+      choices.push(weights)
+    }
+  }
+
+  if to_beat.all(rate => rate < 1.0) { choices.push(List.filled(to_beat.size, 1.0)) }
+  choices
 }
 
 // Returns the largest part of `most` that has about these proportions, meets the caps and beats the

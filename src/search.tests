@@ -263,3 +263,123 @@ test "terms that no swap could break change no draft" (prices: [[Price; 3]; 3], 
   expect negotiate_within([loose], opening, seed, (draft, seat) => worth(draft, seat, score[seat]))
     == negotiate(opening, seed, (draft, seat) => worth(draft, seat, score[seat]))
 }
+
+test "a pinned sum is traded ton for ton with outsiders" (seed: u64) {
+  prices: List<List<Int>> = [[3, 1], [1, 2]]
+  opening = even_table([each(100, 10_000, 1 << 53, Int.max_value()), 2000], 2)
+  total = Term { seats: [0], stocks: [0, 1] }.sum_in(opening)
+  pin = Term { seats: [0], stocks: [0, 1], at_least: total, at_most: total }
+  var search = Search.new(opening, 2, [pin], seed)
+  swap = search.next(opening) else panic("the term allows a swap")
+  expect swap.size == 2 and swap[0].tons == swap[1].tons and swap[0].tons >= 50
+
+  if opening.stocks[0].limit <= 10_000 {
+    outcome =
+      negotiate_within([pin], opening, seed, (table, seat) => worth(table, seat, prices[seat]))
+    expect outcome.table.share(0, 1) == 0 or outcome.table.share(1, 0) == 0
+  }
+}
+
+test "a sum on or near its bound goes ton for ton, if no other rate will do" (seed: u64) {
+  // Seat 0 wants at least a ton for a ton, and may hold hardly any more than it does.
+  prices: List<List<Int>> = [[1, 1], [5, 1]]
+  spare = each(0, 1, 2)
+  term = each(
+    Term { seats: [0], stocks: [0, 1], at_most: 55_000 + spare },
+    Term { seats: [1], stocks: [0, 1], at_least: 55_000 - spare },
+  )
+
+  outcome = negotiate_within([term], even_table([10_000, 100_000], 2), seed, (table, seat) => {
+    worth(table, seat, prices[seat])
+  })
+
+  expect outcome.table.share(0, 0) == 0 and outcome.drafts < 300
+}
+
+// Each of three seats holds all of one stock.
+fn one_stock_each(limits: [Tons]) -> Quotas {
+  Quotas {
+    stocks: List.filled_by(3, stock => {
+      shares: List<Tons> = List.filled_by(3, seat => if seat == stock { limits[stock] } else { 0 })
+      Division.of_shares(limits[stock], shares) else panic("one seat holds it all")
+    }),
+  }
+}
+
+test "a ring goes ton for ton if every total is pinned" (seed: u64) {
+  limits: List<Tons> = [60, 900, 4000]
+  prices: List<List<Int>> = [[2, 3, 0], [0, 2, 3], [3, 0, 2]]
+  pins = List.filled_by(3, seat => {
+    Term { seats: [seat], stocks: [0, 1, 2], at_least: limits[seat], at_most: limits[seat] }
+  })
+
+  outcome = negotiate_within(pins, one_stock_each(limits), seed, (table, seat) => {
+    worth(table, seat, prices[seat])
+  })
+
+  expect outcome.table.rows() == [[0, 0, 60], [60, 840, 0], [0, 60, 3940]]
+}
+
+test "two traders in a ring still haggle when the third is pinned" (seed: u64) {
+  // The pinned seat goes ton for ton. The next wants over 7 t for a ton, and the last pays under 8
+  // t.
+  pinned = each(0..3)
+  (next, last) = ((pinned + 1) % 3, (pinned + 2) % 3)
+  var prices = List.filled(3, List.filled(3, 0))
+  (prices[pinned][pinned], prices[pinned][next]) = (2, 3)
+  (prices[next][next], prices[next][last]) = (7, 1)
+  (prices[last][last], prices[last][pinned]) = (1, 8)
+
+  pin = Term { seats: [pinned], stocks: [0, 1, 2], at_least: 9000, at_most: 9000 }
+  outcome = negotiate_within([pin], one_stock_each([9000, 9000, 9000]), seed, (table, seat) => {
+    worth(table, seat, prices[seat])
+  })
+
+  expect outcome.table.share(last, last) < 8 and outcome.table.share(next, pinned) > 1100
+}
+
+// Whether a swap keeps the terms, and suits each trader with 3% to spare. One that goes ton for ton
+// needs nothing to spare, since that rate has to be found exactly.
+fn is_good_deal(swap: [Transfer], table: Quotas, terms: [Term], prices: [List<Int>]) -> Bool {
+  is_even = swap.all(transfer => transfer.tons == swap[0].tons)
+  var is_welcome = false
+  for at, given in swap {
+    got = swap[(at + swap.size - 1) % swap.size]
+    gain = got.tons * prices[given.from][got.stock]
+    loss = given.tons * prices[given.from][given.stock]
+    if gain * 100 < loss * (if is_even { 100 } else { 103 }) { return false }
+    if gain * 100 >= loss * 103 { is_welcome = true }
+  }
+
+  is_welcome and table.after(swap) is some(changed) and terms.all(term => term.is_kept_by(changed))
+}
+
+type SmallPrice = Int where 1 <= it <= 9
+
+test "whatever the terms, no good swap between two delegations is left" (
+  prices: [[SmallPrice; 3]; 3],
+  sketches: Sketches,
+  seed: u64,
+) {
+  opening = even_table([30_000, 600, 90], 3)
+  terms = terms_around(opening, sketches)
+  score = prices.map(row => row.map(price => Int(price)))
+  outcome = negotiate_within(terms, opening, seed, (draft, seat) => worth(draft, seat, score[seat]))
+  for (a, b) in [(0, 1), (0, 2), (1, 2)] {
+    for sold in 0..3 {
+      for paid in 0..3 {
+        if paid == sold { continue }
+        for sold_tons in 1..=12 {
+          for paid_tons in 1..=12 {
+            swap = [
+              Transfer { stock: sold, from: a, to: b, tons: sold_tons },
+              Transfer { stock: paid, from: b, to: a, tons: paid_tons },
+            ]
+
+            expect not is_good_deal(swap, outcome.table, terms, score)
+          }
+        }
+      }
+    }
+  }
+}
