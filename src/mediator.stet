@@ -46,6 +46,7 @@ type Mediator {
   history: ProofOnly<List<Happening>> = proof_only([]),
 }
   claim @talks.seats == @treaty.delegations.size and @talks.opening == @treaty.opening
+  claim @talks.terms == @treaty.terms
   claim @silences.size == @talks.seats
   claim are_private(@transcripts, @treaty, @history)
   claim every method except [handle] {
@@ -115,7 +116,7 @@ pub fn mediate(treaty: Treaty, folder: Path, procedure: Procedure) -> Outcome {
   var mediator = Mediator {
     treaty,
     procedure,
-    talks: Talks.new(treaty.opening, seats, []),
+    talks: Talks.new(treaty.opening, seats, treaty.terms),
     transcripts: first_pages,
     programs: Programs.start(treaty.delegations, folder, procedure.is_sandboxed),
     silences: List.filled(seats, 0),

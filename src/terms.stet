@@ -43,3 +43,16 @@ pub fn Term.is_kept_by(self, table: Quotas) -> Bool {
   sum = @sum_in(table)
   (@at_least else sum) <= sum <= (@at_most else sum)
 }
+
+// Words the sum and its bounds, as in "Faroes, cod: 8,000 t (at least 8,000)".
+pub fn Term.standing(self, table: Quotas, delegations: [Text], stocks: [Text]) -> Text {
+  var bounds = List<Text>()
+  if @at_least is some(floor) { bounds.push("at least {with_commas(floor)}") }
+  if @at_most is some(ceiling) { bounds.push("at most {with_commas(ceiling)}") }
+
+  holders = @seats.map(seat => delegations[seat]).join(" + ")
+  held = @stocks.map(stock => stocks[stock]).join(" + ")
+  "{holders}, {held}: {with_commas(@sum_in(table))} t ({bounds.join(", ")})"
+}
+
+pub fn with_commas(tons: i128) -> Text { tons.text().with_commas() }

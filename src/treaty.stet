@@ -1,8 +1,10 @@
-// Reads the treaty file, which names the stocks, the delegations and their programs.
+// Reads the treaty file, which names the stocks, the delegations, their programs and the terms.
 import json { Json }
 import printf
 import unicode
+import ./bounds { Bound }
 import ./quotas { Division, Quotas, Tons }
+import ./terms { Term, keeps_terms, with_commas }
 
 // A delegation's name is also its transcript's, and has to leave room in a file name's 255 bytes.
 const max_name_bytes = 200
@@ -25,12 +27,26 @@ pub data Delegation { name: DelegationName, command: CommandWords, files: List<T
 // Without `opening`, the stock is divided evenly. A delegation that it leaves out gets nothing.
 data StockEntry { name: Name, limit: Tons, opening: Map<Text, Tons>? }
 
-data TreatyFile is Json { stocks: List<StockEntry>, delegations: List<Delegation> }
+// Without `stocks`, the term covers every stock.
+data TermEntry is Json {
+  delegations: List<Text>,
+  stocks: List<Text>?,
+  at_least: json.Tree = :null,
+  at_most: json.Tree = :null,
+}
+
+// Each term is decoded by itself, so that any mistake in it is reported under its number.
+data TreatyFile is Json {
+  stocks: List<StockEntry>,
+  delegations: List<Delegation>,
+  terms: List<json.RawJson> = [],
+}
 
 pub type Treaty {
   pub readonly stock_names: List<Text>,
   pub readonly delegations: List<Delegation>,
   pub readonly opening: Quotas,
+  pub readonly terms: List<Term>,
 }
   // Shares and transcripts are kept by name, so a name that was used twice would lose one.
   claim are_distinct(@stock_names)
@@ -39,6 +55,7 @@ pub type Treaty {
   }
   claim @opening.stocks.size == @stock_names.size
   claim every division in @opening.stocks { division.shares.size == @delegations.size }
+  claim keeps_terms(@opening, @terms)
 
 spec fn are_distinct(names: [Text]) -> Bool {
   every later in 0..names.size {
@@ -70,10 +87,21 @@ pub fn parse(source: [u8]) -> Treaty {
   check_distinct(stock_names, "stocks")
   check_distinct(names, "delegations")
 
+  var terms = List<Term>()
+  for at, entry in file.terms {
+    term = parse_term(entry, names, file.stocks) catch e {
+      fail InvalidTreaty { reason: "term {at + 1}: {e.reason}" }
+    }
+
+    terms.push(term)
+  }
+
   var stocks = List<Division>()
   for stock in file.stocks { stocks.push(opening_division(stock, names)) }
 
-  Treaty { stock_names, delegations: file.delegations, opening: Quotas { stocks } }
+  opening = Quotas { stocks }
+  check_opening(opening, terms, names, stock_names)
+  Treaty { stock_names, delegations: file.delegations, opening, terms }
 }
 
 // Names that differ only in case would be confused by readers, and by some disks.
@@ -105,4 +133,75 @@ fn opening_division(stock: StockEntry, delegations: [Text]) -> Division {
     else fail InvalidTreaty {
       reason: "the opening shares of {stock.name} don't add up to its limit of {stock.limit}",
     }
+}
+
+fn parse_term(source: json.RawJson, delegations: [Text], stocks: [StockEntry]) -> Term {
+  entry = json.decode_strict<TermEntry>(source.text()) catch e {
+    fail InvalidTreaty { reason: "{e}" }
+  }
+
+  stock_names = stocks.map(stock => Text(stock.name))
+  seats = positions_of(entry.delegations, delegations, "delegation")
+  covered = positions_of(entry.stocks else stock_names, stock_names, "stock")
+
+  total = covered.sum(stock => i128(stocks[stock].limit))
+  at_least = parse_bound(entry.at_least, "at_least").map(bound => bound.as_floor(total))
+  at_most = parse_bound(entry.at_most, "at_most").map(bound => bound.as_ceiling(total))
+  if at_least is none and at_most is none {
+    fail InvalidTreaty { reason: "it has no bound, and needs at_least, at_most or both" }
+  }
+
+  if at_least is some(floor) and at_most is some(ceiling) and floor > ceiling {
+    fail InvalidTreaty {
+      reason: "its floor of {with_commas(floor)} t is above its ceiling of {with_commas(ceiling)} t",
+    }
+  }
+
+  Term { seats, stocks: covered, at_least, at_most }
+}
+
+// Finds each of the names that a term lists among the treaty's own.
+fn positions_of(listed: [Text], known: [Text], kind: Str) -> List<Size> {
+  claim if succeeds {
+    result.size == listed.size
+      and every at, position in result { known.get(position) == listed[at] }
+  }
+
+  if listed.is_empty() {
+    fail InvalidTreaty { reason: "its list of {kind}s is empty" }
+  }
+
+  var positions = List<Size>()
+  for name in listed {
+    position = known.find(name) else fail InvalidTreaty { reason: "{name} isn't a {kind}" }
+    if positions.has(position) { fail InvalidTreaty { reason: "it names {name} twice" } }
+    positions.push(position)
+  }
+
+  positions
+}
+
+fn parse_bound(value: json.Tree, field: Str) -> Bound? {
+  if value is :null { return none }
+  bound = Bound.parse(value) else fail InvalidTreaty {
+    reason: "{field} is {value.json()}, but has to be whole tons, "
+      + `or a percentage from "0%" to "100%" with at most two decimals`,
+  }
+
+  bound
+}
+
+fn check_opening(opening: Quotas, terms: [Term], delegations: [Text], stocks: [Text]) {
+  claim succeeds == keeps_terms(opening, terms)
+
+  var broken = List<Text>()
+  for at, term in terms {
+    if not term.is_kept_by(opening) {
+      broken.push("term {at + 1}: {term.standing(opening, delegations, stocks)}")
+    }
+  }
+
+  if not broken.is_empty() {
+    fail InvalidTreaty { reason: "the opening table breaks {broken.join("; and ")}" }
+  }
 }

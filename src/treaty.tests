@@ -51,3 +51,69 @@ test "a mistake in a delegation is refused" {
 
 expect refusal(cod, north) == "there have to be at least two delegations"
 expect refusal(cod, "{north},{south.replace("South", "x".repeat(201))}").contains("200 bytes")
+
+// Cod opens as [6, 5], and ling as [4000, 6000].
+fn with_terms(terms: Str) -> Treaty {
+  ling = `{"name":"ling","limit":10000,"opening":{"North":4000,"South":6000}}`
+  parse(source("{cod},{ling}", "{north},{south}").trim_suffix("}") + `,"terms":[` + terms + "]}")
+}
+
+fn refusal_of_terms(terms: Str) -> Text {
+  _ = with_terms(terms) catch e { return e.reason }
+  "accepted"
+}
+
+test "a term keeps the order of its names, and its bounds come to tons" {
+  treaty = with_terms(`
+    {"delegations":["South","North"],"stocks":["ling","cod"],"at_least":10011},
+    {"delegations":["South"],"at_least":"50%","at_most":"72.5%"},
+    {"delegations":["North"],"stocks":["cod"],"at_least":null,"at_most":"60%"}
+    `)
+  expect treaty.terms == [
+    Term { seats: [1, 0], stocks: [1, 0], at_least: 10_011 },
+    Term { seats: [1], stocks: [0, 1], at_least: 5006, at_most: 7257 },
+    Term { seats: [0], stocks: [0], at_most: 6 },
+  ]
+
+  expect treaty.opening == with_terms("").opening
+}
+
+table BadTerm   | entry: Str                                 | reason: Str {
+  stranger      | `{"delegations":["North","West"],"at_least":0}` | "West isn't a delegation"
+  wrong_case    | `{"delegations":["north"],"at_least":0}`   | "north isn't a delegation"
+  unknown_stock | `{"delegations":["North"],"stocks":["eel"],"at_least":0}` | "eel isn't a stock"
+  seat_twice    | `{"delegations":["North","North"],"at_least":0}` | "names North twice"
+  stock_twice   | `{"delegations":["North"],"stocks":["cod","cod"],"at_least":0}` | "names cod twice"
+  nobody        | `{"delegations":[],"at_least":0}`          | "list of delegations is empty"
+  nothing       | `{"delegations":["North"],"stocks":[],"at_least":0}` | "list of stocks is empty"
+  no_list       | `{"at_least":0}`                           | "delegations"
+  no_bound      | `{"delegations":["North"]}`                | "has no bound"
+  null_bound    | `{"delegations":["North"],"at_most":null}` | "has no bound"
+  negative      | `{"delegations":["North"],"at_least":-1}`  | "at_least is -1, but"
+  too_much      | `{"delegations":["North"],"at_most":"101%"}` | `at_most is "101%", but`
+  crossed       | `{"delegations":["North"],"at_least":5,"at_most":4}` | "5 t is above its ceiling of 4 t"
+  rounded_apart | `{"delegations":["North"],"at_least":"40%","at_most":"40%"}` | "4,005 t is above"
+  misspelled    | `{"delegations":["North"],"at_least":0,"atmost":9}` | "atmost"
+  not_an_object | "7"                                        | "object"
+}
+
+test "a mistake in a term is refused under its number" {
+  bad = each(BadTerm.all)
+  reason = refusal_of_terms(`{"delegations":["North"],"at_least":0},` + bad.entry)
+  expect reason.starts_with("term 2: ") and reason.contains(bad.reason)
+}
+
+test "every term that the opening table breaks is named, with its tons and its bound" {
+  reason = refusal_of_terms(`
+    {"delegations":["North"],"stocks":["cod"],"at_most":5},
+    {"delegations":["North"],"stocks":["cod"],"at_most":6},
+    {"delegations":["South"],"at_least":"60%"}
+    `)
+  expect reason
+    == "the opening table breaks term 1: North, cod: 6 t (at most 5); "
+      + "and term 3: South, cod + ling: 6,005 t (at least 6,007)"
+}
+
+// Like a syntax error, this is a fault in the file's JSON, so it's found before any term is read.
+expect refusal_of_terms(`{"delegations":["North"],"at_least":0,"at_least":1}`)
+  == "has a duplicate key in an object"
