@@ -42,6 +42,45 @@ pub fn Division.even(limit: Tons, seats: Size) -> Division {
   Division { limit, shares }
 }
 
+// Divides a stock as `even` does, but only among the seats that it's open to. Returns none if it
+// has tons and is open to none.
+pub fn Division.even_among(limit: Tons, is_open: [Bool]) -> Division? {
+  claim (result is none) == (limit > 0 and not is_open.has(true))
+  claim if result is some(division) {
+    division.limit == limit and division.shares.size == is_open.size
+  }
+
+  // Each open seat gets an even share, or a ton more if it's among the first of them.
+  claim if result is some(division) {
+    seats = is_open.count(open => open)
+    every seat, open in is_open {
+      division.shares[seat]
+        == if open {
+          limit / seats + Int(is_open[..seat].count(earlier => earlier) < limit % seats)
+        } else {
+          0
+        }
+    }
+  }
+
+  seats = is_open.count(open => open)
+  if seats == 0 {
+    return Division.of_shares(limit, List.filled(is_open.size, 0))
+  }
+
+  even = Division.even(limit, seats)
+  var shares = List<Tons>(), served = 0
+  for seat, open in is_open {
+    invariant shares.size == seat and served == is_open[..seat].count(earlier => earlier)
+    invariant shares.sum() == even.shares[..served].sum()
+
+    shares.push(if open { even.shares[served] } else { 0 })
+    if open { served += 1 }
+  }
+
+  Division { limit, shares }
+}
+
 // `stock` is a position in the treaty's list of stocks.
 pub data Transfer { stock: Size, from: Seat, to: Seat, tons: Tons }
 

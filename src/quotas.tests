@@ -5,6 +5,9 @@ fn cod_and_herring() -> Quotas {
 expect Division.even(11, 3).shares == [4, 4, 3]
 expect Division.even(0, 2).shares == [0, 0]
 expect Division.even(Int.max_value(), 1).shares == [Int.max_value()]
+expect Division.even_among(11, [false, true, true, false, true])?.shares == [0, 4, 4, 0, 3]
+expect Division.even_among(0, [false, false])?.shares == [0, 0]
+expect Division.even_among(1, [false, false]) is none
 
 test "given shares have to add up to the limit" {
   expect Division.of_shares(10, [7, 0, 3])?.shares == [7, 0, 3]

@@ -56,3 +56,11 @@ pub fn Term.standing(self, table: Quotas, delegations: [Text], stocks: [Text]) -
 }
 
 pub fn with_commas(tons: i128) -> Text { tons.text().with_commas() }
+
+// Whether some term closes this stock to this seat.
+pub fn is_closed(terms: [Term], stock: Size, seat: Seat) -> Bool {
+  terms.any(term => term.closes(stock) and term.seats.has(seat))
+}
+
+// Whether this term closes this stock to its seats.
+pub fn Term.closes(self, stock: Size) -> Bool { @at_most == 0 and @stocks.has(stock) }

@@ -4,7 +4,7 @@ import printf
 import unicode
 import ./bounds { Bound }
 import ./quotas { Division, Quotas, Tons }
-import ./terms { Term, keeps_terms, with_commas }
+import ./terms { Term, is_closed, keeps_terms, with_commas }
 
 // A delegation's name is also its transcript's, and has to leave room in a file name's 255 bytes.
 const max_name_bytes = 200
@@ -24,7 +24,8 @@ type CommandWords = List<Text> where it.size > 0, "has to name a program"
 // `files` are the files and folders that its program may read from inside a sandbox.
 pub data Delegation { name: DelegationName, command: CommandWords, files: List<Text> = [] }
 
-// Without `opening`, the stock is divided evenly. A delegation that it leaves out gets nothing.
+// Without `opening`, the stock is divided evenly among those that it's open to. A delegation that
+// `opening` leaves out gets nothing.
 data StockEntry { name: Name, limit: Tons, opening: Map<Text, Tons>? }
 
 // Without `stocks`, the term covers every stock.
@@ -97,7 +98,7 @@ pub fn parse(source: [u8]) -> Treaty {
   }
 
   var stocks = List<Division>()
-  for stock in file.stocks { stocks.push(opening_division(stock, names)) }
+  for at, stock in file.stocks { stocks.push(opening_division(stock, at, names, terms)) }
 
   opening = Quotas { stocks }
   check_opening(opening, terms, names, stock_names)
@@ -116,13 +117,18 @@ fn check_distinct(names: [Text], kind: Str) {
   }
 }
 
-fn opening_division(stock: StockEntry, delegations: [Text]) -> Division {
-  require delegations.size > 0
+// `position` is the stock's own, in the treaty's list.
+fn opening_division(
+  stock: StockEntry,
+  position: Size,
+  delegations: [Text],
+  terms: [Term],
+) -> Division {
   claim if succeeds {
     result.limit == stock.limit and result.shares.size == delegations.size
   }
 
-  given = stock.opening else return Division.even(stock.limit, delegations.size)
+  given = stock.opening else return even_division(stock, position, delegations.size, terms)
   for name, _ in given {
     if not delegations.has(name) {
       fail InvalidTreaty { reason: "{name} has a share of {stock.name}, but isn't a delegation" }
@@ -133,6 +139,18 @@ fn opening_division(stock: StockEntry, delegations: [Text]) -> Division {
     else fail InvalidTreaty {
       reason: "the opening shares of {stock.name} don't add up to its limit of {stock.limit}",
     }
+}
+
+fn even_division(stock: StockEntry, position: Size, seats: Size, terms: [Term]) -> Division {
+  is_open = List.filled_by(seats, seat => not is_closed(terms, position, seat))
+  if Division.even_among(stock.limit, is_open) is some(division) { return division }
+
+  var closing = List<Text>()
+  for at, term in terms {
+    if term.closes(position) { closing.push("term {at + 1}") }
+  }
+
+  fail InvalidTreaty { reason: "{stock.name} is closed to everybody, by {closing.join(" and ")}" }
 }
 
 fn parse_term(source: json.RawJson, delegations: [Text], stocks: [StockEntry]) -> Term {

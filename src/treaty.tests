@@ -117,3 +117,36 @@ test "every term that the opening table breaks is named, with its tons and its b
 // Like a syntax error, this is a fault in the file's JSON, so it's found before any term is read.
 expect refusal_of_terms(`{"delegations":["North"],"at_least":0,"at_least":1}`)
   == "has a duplicate key in an object"
+
+test "a ceiling that comes to 0 t closes a stock, and no other term changes the opening table" {
+  (ceiling, cod_shares) =
+    each(("0", [0, 11]), (`"0%"`, [0, 11]), (`"9.09%"`, [0, 11]), ("6", [6, 5]))
+  treaty = with_terms(`{"delegations":["North"],"stocks":["cod"],"at_most":` + ceiling + "}")
+  expect treaty.opening.stocks[0].shares == cod_shares
+  expect treaty.opening.stocks[1].shares == [4000, 6000]
+}
+
+test "a closing term never moves tons that an opening gives" {
+  expect refusal_of_terms(`{"delegations":["North"],"at_most":0}`)
+    == "the opening table breaks term 1: North, cod + ling: 4,000 t (at most 0)"
+}
+
+test "a ceiling of one ton closes nothing" {
+  expect refusal_of_terms(`{"delegations":["North"],"stocks":["cod"],"at_most":"9.1%"}`)
+    == "the opening table breaks term 1: North, cod: 6 t (at most 1)"
+}
+
+test "a stock with tons can't be closed to everybody" {
+  reason = refusal_of_terms(`
+    {"delegations":["North"],"stocks":["cod"],"at_most":0},
+    {"delegations":["North"],"stocks":["ling"],"at_most":0},
+    {"delegations":["South"],"stocks":["cod"],"at_most":"1%"}
+    `)
+  expect reason == "cod is closed to everybody, by term 1 and term 3"
+}
+
+test "a stock with no tons may be closed to everybody" {
+  file = source(`{"name":"cod","limit":0}`, "{north},{south}").trim_suffix("}")
+    + `,"terms":[{"delegations":["North","South"],"at_most":"100%"}]}`
+  expect parse(file).opening.stocks[0].shares == [0, 0]
+}
