@@ -486,11 +486,13 @@ test "however many signals come, and whenever, the outcome is saved and printed"
   })
 }
 
-// Holds whole talks, and compares all that anybody gets with what the model says.
+// Holds whole talks, with terms and without, and compares all that anybody gets with what the model
+// says.
 fn check_against_model(rounds: [Round], patience: Int, seed: u64 = 1) {
-  expected = model.predict(rounds, patience, seed)
+  has_terms = each(false, true)
+  expected = model.predict(rounds, patience, seed, has_terms)
   scenarios.run(main, autostart: false, other_programs: delegate, () => {
-    write_file("treaty.json", model.treaty_for(rounds))
+    write_file("treaty.json", model.treaty_for(rounds, has_terms))
     expect mediate("--max-drafts {rounds.size} --patience {patience} --seed {seed}")
       == CommandResult {
         exit_code: expected.exit_code,
@@ -600,5 +602,35 @@ test "if the terms allow no swap, the talks end after 0 drafts" with scenarios {
     result = mediate("--patience 1")
     expect result.exit_code == 0 and result.stdout.starts_with(no_agreement)
     expect result.stderr.ends_with("after 0 drafts: there are no more swaps to try\n")
+  })
+}
+
+test "a signal ends the talks within the terms, and they're given after each table" with scenarios {
+  with_programs("agreeable", "hangs", () => {
+    write_terms(
+      `{"delegations":["North"],"stocks":["cod"],"at_most":"62.5%"}`,
+      "agreeable",
+      "hangs",
+    )
+    process = start_command("treaty.json out --timeout 1h")
+    expect process.wait_for_exit(1m) is none
+    process.signal(:term)
+    expect process.wait_for_exit(5s) == 143
+
+    opening = "2,000\n\nTerm 1: North, cod: 1,000 t (at most 1,250).\n\nDraft 1\n"
+    final = "2,000\n\nTerm 1: North, cod: 1,250 t (at most 1,250).\n"
+    expect process.stdout().ends_with(final) and saved_agreement().contains(`"cod":{"North":1250,`)
+    for name in ["North", "South"] {
+      expect transcript(name).contains(opening) and transcript(name).ends_with(final)
+    }
+  })
+}
+
+test "an empty list of terms changes nothing" with scenarios {
+  with_programs("honest", "honest", () => {
+    without = mediate()
+    write_terms("")
+    expect mediate("", "again") == without and saved_agreement("again") == saved_agreement()
+    expect transcript("North", "again") == transcript("North")
   })
 }

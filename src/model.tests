@@ -6,11 +6,27 @@
 import ./ballot { Answer, Ballot, Reply }
 import ./quotas { Division, Quotas, Tons, Transfer }
 import ./search { Search }
+import ./terms { Term }
 
 pub const names: List<Text> = ["Ann", "Bob", "Cy"]
 const stock_names: List<Text> = ["cod", "ling"]
 const limits = [100, 62]
 const opening_shares: Shares = [[34, 33, 33], [21, 21, 20]]
+
+// The terms, for talks that have them. They close ling to Ann, which puts the bloc on its ceiling.
+const terms_json = `
+  {"delegations":["Cy"],"stocks":["cod"],"at_least":30},
+  {"delegations":["Bob","Ann"],"at_least":"50.1%","at_most":"61%"},
+  {"delegations":["Ann"],"stocks":["ling"],"at_most":0}
+  `
+
+const opening_with_terms: Shares = [[34, 33, 33], [0, 31, 31]]
+
+const terms_in_tons: List<Term> = [
+  Term { seats: [2], stocks: [0], at_least: 30 },
+  Term { seats: [1, 0], stocks: [0, 1], at_least: 82, at_most: 98 },
+  Term { seats: [0], stocks: [1], at_most: 0 },
+]
 
 // Tons, by stock and then by seat.
 type Shares = List<List<Int>>
@@ -48,11 +64,12 @@ pub data Expected {
 }
 
 // The talks are limited to one draft for each round.
-pub fn predict(rounds: [Round], patience: Int, seed: u64) -> Expected {
+pub fn predict(rounds: [Round], patience: Int, seed: u64, has_terms: Bool) -> Expected {
   var expected = Expected { transcripts: names.map(name => "Transcript for {name}\n") }
-  var shares = copy opening_shares, adopted: Int? = none, drafts = 0
-  var swaps = Search.new(as_quotas(shares), 3, [], seed)
-  expected.add_to_all("\nThe opening table\n\n{table_text(shares)}")
+  var shares = if has_terms { copy opening_with_terms } else { copy opening_shares }
+  var adopted: Int? = none, drafts = 0
+  var swaps = Search.new(as_quotas(shares), 3, if has_terms { terms_in_tons } else { [] }, seed)
+  expected.add_to_all("\nThe opening table\n\n{table_text(shares, has_terms)}")
 
   while drafts < rounds.size and absence(rounds[..drafts], patience) is none {
     moves = rounds[drafts]
@@ -66,6 +83,7 @@ pub fn predict(rounds: [Round], patience: Int, seed: u64) -> Expected {
       expected.add_to_all("  {names[from]} gives {names[to]} {tons} t of {stock_names[stock]}.\n")
     }
 
+    if has_terms and not keeps_the_terms(proposed) { panic("draft {drafts} breaks a term") }
     expected.questions.add(
       `{"draft":`
         + "{drafts}"
@@ -100,7 +118,7 @@ pub fn predict(rounds: [Round], patience: Int, seed: u64) -> Expected {
     none => "No draft was adopted. The opening table stands, and nobody voted on it."
   }
 
-  expected.printed = "{heading}\n\n{table_text(shares)}"
+  expected.printed = "{heading}\n\n{table_text(shares, has_terms)}"
   expected.add_to_all("\n{expected.printed}")
   number = adopted.map(draft => "{draft}") else "null"
   expected.saved = `{"draft":` + number + `,"shares":` + shares_json(shares) + "}"
@@ -159,10 +177,23 @@ pub fn flood_line(number: Int) -> Text { "{number}".repeat(975) }
 
 fn flood_note(number: Int) -> Text { "wrote \"{flood_line(number)}\", which isn't a whole reply" }
 
-fn table_text(shares: Shares) -> Text {
+fn bloc_tons(shares: Shares) -> Int { shares[0][0] + shares[0][1] + shares[1][0] + shares[1][1] }
+
+fn keeps_the_terms(shares: Shares) -> Bool {
+  shares[0][2] >= 30 and 82 <= bloc_tons(shares) <= 98 and shares[1][0] == 0
+}
+
+fn table_text(shares: Shares, has_terms: Bool) -> Text {
   var text = "Tons   cod  ling\n"
   for seat, name in names { text.add(row_text(name, shares[0][seat], shares[1][seat])) }
-  text + row_text("Limit", limits[0], limits[1])
+  text.add(row_text("Limit", limits[0], limits[1]))
+  if has_terms {
+    text.add("\nTerm 1: Cy, cod: {shares[0][2]} t (at least 30).\n")
+    text.add("Term 2: Bob + Ann, cod + ling: {bloc_tons(shares)} t (at least 82, at most 98).\n")
+    text.add("Term 3: Ann, ling: {shares[1][0]} t (at most 0).\n")
+  }
+
+  text
 }
 
 fn row_text(label: Str, cod: Int, ling: Int) -> Text {
@@ -188,7 +219,7 @@ fn as_quotas(shares: Shares) -> Quotas {
 }
 
 // Each delegation's program is `scripted`, and its arguments are its moves.
-pub fn treaty_for(rounds: [Round]) -> Text {
+pub fn treaty_for(rounds: [Round], has_terms: Bool) -> Text {
   delegations = List.filled_by(3, seat => {
     moves = rounds.map(round => "\"{round[seat].name}\"").join(",")
     `{"name":"` + names[seat] + `","command":["scripted",` + moves + "]}"
@@ -196,5 +227,5 @@ pub fn treaty_for(rounds: [Round]) -> Text {
 
   `{"stocks":[{"name":"cod","limit":100},{"name":"ling","limit":62}],"delegations":[`
     + delegations.join(",")
-    + "]}"
+    + if has_terms { `],"terms":[` + terms_json + "]}" } else { "]}" }
 }

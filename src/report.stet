@@ -12,7 +12,19 @@ import ./treaty { Treaty }
 pub const adjournment = "The talks ended.\n"
 
 pub fn opening(treaty: Treaty) -> Text {
-  "The opening table\n\n{quota_table(treaty, treaty.opening)}"
+  "The opening table\n\n{table_and_terms(treaty, treaty.opening)}"
+}
+
+fn table_and_terms(treaty: Treaty, table: Quotas) -> Text {
+  var text = quota_table(treaty, table)
+  if not treaty.terms.is_empty() { text.add("\n") }
+
+  names = treaty.delegations.map(delegation => Text(delegation.name))
+  for at, term in treaty.terms {
+    text.add("Term {at + 1}: {term.standing(table, names, treaty.stock_names)}.\n")
+  }
+
+  text
 }
 
 // Has a row for each delegation, and a column for each stock.
@@ -76,7 +88,7 @@ pub fn conclusion(treaty: Treaty, outcome: Conclusion) -> Text {
     none => "No draft was adopted. The opening table stands, and nobody voted on it."
   }
 
-  "{heading}\n\n{quota_table(treaty, outcome.quotas)}"
+  "{heading}\n\n{table_and_terms(treaty, outcome.quotas)}"
 }
 
 // This is for the operator alone, since it may name a delegation that fell silent.
