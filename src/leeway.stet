@@ -3,13 +3,36 @@
 // A swap goes once around at most three seats, so at most one of its transfers adds to a term's
 // sum, and at most one takes from it. A term therefore either caps one transfer, or caps how much
 // larger it is than another.
-import ./quotas { Quotas, Tons, Transfer }
+import ./quotas { Quotas, Seat, Tons, Transfer }
 import ./terms { Term }
 
-pub type Leeway { terms: List<Term>, sums: List<i128> }
+// A term, and how many tons its sum may rise and fall.
+type Slack { term: Term, to_rise: i128?, to_fall: i128? }
+
+pub type Leeway {
+  slacks: List<Slack>,
+  // For each stock, the positions of the terms that cover it.
+  by_stock: List<List<Size>>,
+}
 
 pub fn Leeway.new(terms: [Term], table: Quotas) -> Leeway {
-  Leeway { terms: copy terms, sums: terms.map(term => term.sum_in(table)) }
+  var slacks = List<Slack>(), by_stock = List.filled(table.stocks.size, List<Size>())
+  for position, term in terms {
+    sum = term.sum_in(table)
+    to_rise = term.at_most.map(ceiling => ceiling - sum)
+    to_fall = term.at_least.map(floor => sum - floor)
+    slacks.push(Slack { term, to_rise, to_fall })
+    for stock in term.stocks { by_stock[stock].push(position) }
+  }
+
+  Leeway { slacks, by_stock }
+}
+
+// How many tons of the term's stocks may pass between these seats, or none if it sets no limit.
+fn Slack.room(self, from: Seat, to: Seat) -> i128? {
+  is_leaving = @term.seats.has(from)
+  if is_leaving == @term.seats.has(to) { return none }
+  if is_leaving { @to_fall } else { @to_rise }
 }
 
 // The transfer at `at` may move this many tons, on top of those that the one at `offset_by` moves.
@@ -18,16 +41,14 @@ pub data Cap { at: Size, tons: Tons, offset_by: Size? }
 // Returns the caps that could matter to this swap, or to a smaller one along the same path.
 pub fn Leeway.caps_on(self, swap: [Transfer]) -> List<Cap> {
   var caps = List<Cap>()
-  for number, term in @terms {
-    adding = swap.find_where(transfer => effect_on(term, transfer) > 0)
-    taking = swap.find_where(transfer => effect_on(term, transfer) < 0)
-    sum = @sums[number]
-    if adding is some(at) and term.at_most is some(ceiling) and ceiling - sum < swap[at].tons {
-      caps.push(Cap { at, tons: Tons(ceiling - sum), offset_by: taking })
-    }
-
-    if taking is some(at) and term.at_least is some(floor) and sum - floor < swap[at].tons {
-      caps.push(Cap { at, tons: Tons(sum - floor), offset_by: adding })
+  for at, transfer in swap {
+    for position in @by_stock[transfer.stock] {
+      slack = @slacks[position]
+      if slack.room(transfer.from, transfer.to) is some(room) and room < transfer.tons {
+        effect = effect_on(slack.term, transfer)
+        offset_by = swap.find_where(other => effect_on(slack.term, other) == -effect)
+        caps.push(Cap { at, tons: Tons(room), offset_by })
+      }
     }
   }
 
@@ -38,6 +59,16 @@ pub fn Leeway.caps_on(self, swap: [Transfer]) -> List<Cap> {
 fn effect_on(term: Term, transfer: Transfer) -> Int {
   if not term.stocks.has(transfer.stock) { return 0 }
   Int(term.seats.has(transfer.to)) - Int(term.seats.has(transfer.from))
+}
+
+// Whether not even a ton of `stock` may pass between these seats in any swap of these stocks,
+// because a sum is on its bound and none of the others could make up for it.
+pub fn Leeway.bars(self, stock: Size, from: Seat, to: Seat, stocks: [Size]) -> Bool {
+  @by_stock[stock].any(position => {
+    slack = @slacks[position]
+    slack.room(from, to) == 0
+      and stocks.all(other => other == stock or not slack.term.stocks.has(other))
+  })
 }
 
 // Takes as few tons as it can off each transfer, to meet every cap. It may leave one with none.

@@ -53,3 +53,17 @@ test "a cut is passed on around a ring, whatever the order of the terms" {
   swap = swap_of([100, 100, 100])
   expect trim(swap, Leeway.new(terms, table).caps_on(swap)) == swap_of([7, 8, 8])
 }
+
+test "a transfer is barred only if no swap could have it" (sketches: [Sketch; 3], size: RingSize) {
+  table = Quotas { stocks: List.filled(3, Division.even(15, 3)) }
+  terms = terms_around(table, sketches)
+  stocks = List.filled_by(size, stock => Size(stock))
+  for tons in all_up_to(List.filled(size, 2)) {
+    swap = swap_of(tons)
+    changed = table.after(swap) else panic("each seat holds 5 tons")
+    if not terms.all(term => term.is_kept_by(changed)) { continue }
+    for Transfer { stock, from, to, tons: moved } in swap {
+      expect moved == 0 or not Leeway.new(terms, table).bars(stock, from, to, stocks)
+    }
+  }
+}

@@ -69,7 +69,7 @@ pub fn Search.next(edit self, table: Quotas) -> List<Transfer>? {
       if offer is some(swap) { return swap }
       _ = @leads.pop()
     } else if @routes.pop() is some(route) {
-      @leads = @leads_along(table, route)
+      @leads = @leads_along(table, leeway, route)
       @rng.shuffle(edit @leads)
     } else if @stages.pop() is some(stage) {
       @routes = routes_of(stage, table.stocks.size)
@@ -141,8 +141,8 @@ fn routes_of(stage: Stage, stocks: Size) -> List<Route> {
   routes
 }
 
-fn Search.leads_along(self, table: Quotas, route: Route) -> List<Lead> {
-  [stock] = route else return @open_rings(table, route).map(ring => Lead.ring(ring))
+fn Search.leads_along(self, table: Quotas, leeway: Leeway, route: Route) -> List<Lead> {
+  [stock] = route else return @open_rings(table, leeway, route).map(ring => Lead.ring(ring))
   var gifts = List<Lead>()
   for from in 0..@seats {
     for to in 0..@seats {
@@ -154,7 +154,7 @@ fn Search.leads_along(self, table: Quotas, route: Route) -> List<Lead> {
 }
 
 // Returns the rings of traders that might still agree on a swap along this route.
-fn Search.open_rings(self, table: Quotas, route: Route) -> List<Ring> {
+fn Search.open_rings(self, table: Quotas, leeway: Leeway, route: Route) -> List<Ring> {
   // For each place in the ring, every seat that could take it, and that seat's rate to beat.
   candidates = List.filled_by(route.size, at => List.filled_by(@seats, seat => {
     trade = Trade { seat, gives: route[at], gets: route[(at + route.size - 1) % route.size] }
@@ -163,7 +163,8 @@ fn Search.open_rings(self, table: Quotas, route: Route) -> List<Ring> {
 
   var partial: List<(Ring, F64)> = [([], 1.0)]
   for at, place in candidates {
-    // A partial ring is dropped as soon as even the keenest traders couldn't complete it.
+    // A partial ring is dropped as soon as even the keenest traders couldn't complete it. So is one
+    // that the terms bar, since no answer would ever rule it out.
     var best_rest = 1.0
     for later in candidates[at + 1..] {
       best_rest *= later.map(((_, rate)) => rate).min() else panic("there are seats")
@@ -173,7 +174,9 @@ fn Search.open_rings(self, table: Quotas, route: Route) -> List<Ring> {
     for (ring, product) in partial {
       for (trade, rate) in place {
         if has_room(product * rate * best_rest)
-            and not ring.any(other => other.seat == trade.seat) {
+            and not ring.any(other => other.seat == trade.seat)
+            and not (ring.last() is some(giver)
+              and leeway.bars(giver.gives, giver.seat, trade.seat, route)) {
           longer.push((ring + [trade], product * rate))
         }
       }
