@@ -9,6 +9,7 @@ import ./quotas { Seat, Transfer, differs_by }
 import ./report
 import ./search { Search }
 import ./talks { Talks, missed_in_a_row }
+import ./terms { keeps_terms }
 import ./transcripts { Transcripts }
 import ./treaty { Treaty }
 
@@ -71,6 +72,9 @@ pub fn mediate(treaty: Treaty, folder: Path, procedure: Procedure) -> Outcome {
       and result.talks.seats == treaty.delegations.size
       and result.talks.closed.size == Talks.close_vote.calls.size
   }
+
+  // However the talks end, their result keeps the treaty's terms.
+  claim if succeeds { keeps_terms(result.talks.conclusion().quotas, treaty.terms) }
 
   // Each transcript is an account of what its own seat may know of the history, which has every
   // draft and its vote, once and in order.
@@ -202,6 +206,11 @@ fn Mediator.put_to_vote(edit self, swap: [Transfer]) -> Ballot {
     identical(treaty, old @treaty)
       and current == (old @talks).agreement()
       and differs_by(proposed, current, swap)
+  }
+
+  // No program is shown a table that breaks a term.
+  claim before protocol.question_line(treaty, _, current, proposed) {
+    keeps_terms(current, treaty.terms) and keeps_terms(proposed, treaty.terms)
   }
 
   // The transcripts word the same swap, under the same number.

@@ -77,6 +77,13 @@ pub fn parse(source: [u8]) -> Treaty {
     }
   }
 
+  // No term is dropped.
+  claim if succeeds {
+    any json.decode_strict<TreatyFile>(_, _, _) returned file {
+      result.terms.size == file.terms.size
+    }
+  }
+
   file = json.decode_strict<TreatyFile>(source) catch e { fail InvalidTreaty { reason: "{e}" } }
   if file.stocks.is_empty() { fail InvalidTreaty { reason: "there has to be a stock" } }
   if file.delegations.size < 2 {
@@ -126,6 +133,11 @@ fn opening_division(
 ) -> Division {
   claim if succeeds {
     result.limit == stock.limit and result.shares.size == delegations.size
+  }
+
+  // No term moves a ton that the file has given to somebody.
+  claim if succeeds and stock.opening is some(given) {
+    every seat, name in delegations { result.shares[seat] == (given.get(name) else 0) }
   }
 
   given = stock.opening else return even_division(stock, position, delegations.size, terms)
