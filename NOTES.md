@@ -48,6 +48,7 @@ README.md's "Limits" says where rules 4 to 6 stop.
 - A bound in tons is a JSON number with only digits. A percentage has a digit on each side of any
   point, and no sign or space. A ceiling may be more than its stocks' limits.
 - A floor is compared with its ceiling in tons, after rounding. So "50%" to "50%" of 101 t is refused.
-- Of several terms that are wrongly written, the error names only the first.
+- Of several terms that are wrongly written, the error names only the first. Broken JSON, such as a
+  repeated key, is reported for the whole file and not under a term's number.
 - A stock of 0 t may be closed to everybody. If one with tons is, and it has an `opening`, that's
   reported as a broken opening.
