@@ -1,6 +1,9 @@
 # Notes
 ## Open questions
-None.
+- With `--from`, should the rounding bend to keep a term? Today it doesn't (rule 11), and a table
+  that breaks one is refused (rule 10). So a season that ended right on a percentage bound can be
+  refused under a new limit: 10% of 1,004 t carries over as 100 t, where a floor of "10%" is 101 t.
+  The operator then has to change the term or the earlier agreement.
 
 ## Rules that must always hold
 1. Each stock's shares are whole tons, none is negative, and they add up to the stock's limit.
@@ -15,6 +18,8 @@ None.
 9. A script that the sandbox can't start never leaves a result.
 10. Every table that's proposed, printed or saved keeps every term, however the talks end.
 11. No term moves a ton from the opening table without everybody's consent.
+12. A carried-over stock whose limit hasn't changed opens with exactly the saved tons.
+13. Without `--from`, no earlier agreement affects a draft or a record.
 
 README.md's "Limits" says where rules 4 to 6 stop.
 
@@ -52,3 +57,13 @@ README.md's "Limits" says where rules 4 to 6 stop.
   repeated key, is reported for the whole file and not under a term's number.
 - A stock of 0 t may be closed to everybody. If one with tons is, and it has an `opening`, that's
   reported as a broken opening.
+- A carried-over share is its exact proportion, rounded down. The tons left over go one each to the
+  largest fractions, and among equal ones to the delegations that are first in the treaty.
+- A carried-over stock's own `opening` needn't add up or name delegations, but still has to be
+  written in whole tons that aren't negative.
+- A term that closes a carried-over stock hands nobody's tons to the others. If that delegation
+  would open with some, it's reported as a broken opening.
+- An earlier agreement has to have `draft`, a whole number or null, and `shares`, and nothing else.
+  A negative or fractional share is refused even in a stock that isn't carried over.
+- A stranger who has 0 t of a carried-over stock is ignored. One who has more is refused even if the
+  new limit is 0 t. Of several, the error names only the first.
