@@ -1,4 +1,5 @@
 // Quota tables, and the transfers that turn one table into the next.
+import decimal
 
 pub type Tons = Int where 0 <= it
 
@@ -79,6 +80,16 @@ pub fn Division.even_among(limit: Tons, is_open: [Bool]) -> Division? {
   }
 
   Division { limit, shares }
+}
+
+// Divides a stock in the proportions of some earlier shares. Each share is rounded down, and the
+// tons that are left over go to the largest fractions, or to the earliest seats among equal ones.
+pub fn Division.in_proportion(limit: Tons, earlier: [Tons]) -> Division {
+  require earlier.any(tons => tons > 0)
+
+  shares =
+    decimal.split_by_weights(limit, earlier.map(tons => Int(tons))) else panic("somebody had tons")
+  Division { limit, shares: shares.map(tons => Tons(tons)) }
 }
 
 // `stock` is a position in the treaty's list of stocks.
