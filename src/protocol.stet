@@ -1,11 +1,8 @@
 // The lines that pass between the mediator and a delegation's program.
 import json { Json }
 import ./ballot { Answer, Reply }
-import ./quotas { Division, Quotas, has_same_limits }
+import ./quotas { Division, NamedShares, Quotas, Tons, has_same_limits }
 import ./treaty { Treaty }
-
-// Tons, by the name of the stock and then of the delegation.
-pub type NamedShares = Map<Text, Map<Text, Int>>
 
 // A question has both tables, so a program needs no memory, and can't lose track of what's in
 // force.
@@ -20,7 +17,7 @@ pub spec fn lists(named: NamedShares, treaty: Treaty, table: Quotas) -> Bool {
   }
 }
 
-spec fn lists_division(shares: Map<Text, Int>, treaty: Treaty, division: Division) -> Bool {
+spec fn lists_division(shares: Map<Text, Tons>, treaty: Treaty, division: Division) -> Bool {
   shares.size == treaty.delegations.size and every seat, delegation in treaty.delegations {
     shares.get(delegation.name) is some(tons) and division.shares.get(seat) == tons
   }
@@ -40,15 +37,14 @@ pub fn named_shares(treaty: Treaty, table: Quotas) -> NamedShares {
   named
 }
 
-fn shares_by_name(treaty: Treaty, division: Division) -> Map<Text, Int> {
+fn shares_by_name(treaty: Treaty, division: Division) -> Map<Text, Tons> {
   proved require division.shares.size == treaty.delegations.size
   claim lists_division(result, treaty, division)
 
-  var shares = Map<Text, Int>()
+  var shares = Map<Text, Tons>()
   for seat, tons in division.shares {
     invariant every other, delegation in treaty.delegations {
-      shares.get(delegation.name)
-        == if other < seat { some(Int(division.shares[other])) } else { none }
+      shares.get(delegation.name) == if other < seat { some(division.shares[other]) } else { none }
     }
 
     shares[treaty.delegations[seat].name] = tons

@@ -126,6 +126,9 @@ fn Division.transfer(edit self, from: Seat, to: Seat, tons: Tons) -> Bool {
   true
 }
 
+// Tons, by the name of the stock and then of the delegation.
+pub type NamedShares = Map<Text, Map<Text, Tons>>
+
 // A quota table, with a division for each stock.
 pub data Quotas { stocks: List<Division> }
 

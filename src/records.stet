@@ -2,17 +2,13 @@
 //
 // Nothing is saved until every program has ended, so that none can read another's transcript.
 import io
-import json { Json }
+import json
+import ./agreement { Agreement }
 import ./mediator { Outcome }
-import ./protocol { NamedShares }
+import ./protocol
 import ./quotas { has_same_limits }
 import ./talks { Conclusion }
 import ./treaty { Treaty }
-
-// `draft` is null if the opening table stands.
-data Agreement { draft: Int?, shares: NamedShares }
-
-Agreement is Json { writes_null = true }
 
 // A folder that has no records yet, and that no other mediator is using.
 pub type Records { folder: Path, lock: io.Lock }
@@ -81,12 +77,12 @@ fn agreement_text(treaty: Treaty, conclusion: Conclusion) -> Text {
   proved require has_same_limits(conclusion.quotas, treaty.opening)
   claim any json.encode<Agreement>(saved) returned text {
     result == json.pretty(text) + "\n"
-      and saved.draft == conclusion.draft
+      and saved.draft == some(conclusion.draft)
       and protocol.lists(saved.shares, treaty, conclusion.quotas)
   }
 
   agreement = Agreement {
-    draft: conclusion.draft,
+    draft: some(conclusion.draft),
     shares: protocol.named_shares(treaty, conclusion.quotas),
   }
 
