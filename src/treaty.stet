@@ -2,6 +2,7 @@
 import json { Json }
 import printf
 import unicode
+import ./agreement { EarlierAgreement }
 import ./bounds { Bound }
 import ./quotas { Division, Quotas, Tons }
 import ./terms { Term, is_closed, keeps_terms, with_commas }
@@ -66,7 +67,8 @@ spec fn are_distinct(names: [Text]) -> Bool {
 
 pub data InvalidTreaty { reason: Text }
 
-pub fn parse(source: [u8]) -> Treaty {
+// The stocks that have tons in `earlier` open in its proportions.
+pub fn parse(source: [u8], earlier: EarlierAgreement? = none) -> Treaty {
   // The opening table has the limits that the file gives, and a share for each delegation.
   claim if succeeds {
     any json.decode_strict<TreatyFile>(_, _, _) returned file {
@@ -104,11 +106,21 @@ pub fn parse(source: [u8]) -> Treaty {
     terms.push(term)
   }
 
-  var stocks = List<Division>()
-  for at, stock in file.stocks { stocks.push(opening_division(stock, at, names, terms)) }
+  var stocks = List<Division>(), origin = ""
+  for at, stock in file.stocks {
+    if earlier is some(agreement) and agreement.carried_over(stock.name) is some(saved) {
+      stocks.push(carried_division(stock, saved, agreement.file, names))
+      origin = "; it has shares carried over from {agreement.file}"
+    } else {
+      stocks.push(opening_division(stock, at, names, terms))
+    }
+  }
 
   opening = Quotas { stocks }
-  check_opening(opening, terms, names, stock_names)
+  check_opening(opening, terms, names, stock_names) catch e {
+    fail InvalidTreaty { reason: e.reason + origin }
+  }
+
   Treaty { stock_names, delegations: file.delegations, opening, terms }
 }
 
@@ -122,6 +134,26 @@ fn check_distinct(names: [Text], kind: Str) {
       fail InvalidTreaty { reason: "two {kind} are named {name}" }
     }
   }
+}
+
+// `saved` is each delegation's tons of this stock, in the earlier agreement that `file` names.
+fn carried_division(
+  stock: StockEntry,
+  saved: Map<Text, Tons>,
+  file: Str,
+  delegations: [Text],
+) -> Division {
+  var held = List<Tons>.filled(delegations.size, 0)
+  for name, tons in saved {
+    if tons == 0 { continue }
+    seat = delegations.find(name) else fail InvalidTreaty {
+      reason: "{name} has {tons.with_commas()} t of {stock.name} in {file}, but isn't a delegation",
+    }
+
+    held[seat] = tons
+  }
+
+  Division.in_proportion(stock.limit, held)
 }
 
 // `position` is the stock's own, in the treaty's list.

@@ -1,3 +1,5 @@
+import ./quotas { NamedShares }
+
 const cod = `{"name":"cod","limit":11}`
 const north = `{"name":"North","command":["./north","--quiet"]}`
 const south = `{"name":"South","command":["./south"]}`
@@ -149,4 +151,69 @@ test "a stock with no tons may be closed to everybody" {
   file = source(`{"name":"cod","limit":0}`, "{north},{south}").trim_suffix("}")
     + `,"terms":[{"delegations":["North","South"],"at_most":"100%"}]}`
   expect parse(file).opening.stocks[0].shares == [0, 0]
+}
+
+// Opens North and South's talks from an agreement that has these shares.
+fn opening_from(shares: Str, stocks: Str, terms: Str = "") -> List<List<Tons>> {
+  named = json.try_decode<NamedShares>(shares) else panic("those aren't shares")
+  earlier = EarlierAgreement { file: "last.json", shares: named }
+  file = source(stocks, "{north},{south}").trim_suffix("}") + `,"terms":[` + terms + "]}"
+  parse(file, earlier).opening.stocks.map(division => division.shares)
+}
+
+fn refusal_from(shares: Str, stocks: Str, terms: Str = "") -> Text {
+  _ = opening_from(shares, stocks, terms) catch e { return e.reason }
+  "accepted"
+}
+
+test "stocks and delegations are carried over by name, and ties go by the treaty's order" {
+  shares = `{"ling":{"South":600,"North":300},"cod":{"South":1,"North":1}}`
+  expect opening_from(shares, cod + `,{"name":"ling","limit":1200}`) == [[6, 5], [400, 800]]
+}
+
+test "a stock whose limit hasn't changed opens with the saved tons" (limit: Tons, part: Tons) {
+  north_tons = min(part, limit)
+  south_tons = limit - north_tons
+  shares = "\{\"cod\":\{\"South\":{south_tons},\"North\":{north_tons}}}"
+  expect opening_from(shares, cod.replace("11", "{limit}")) == [[north_tons, south_tons]]
+}
+
+test "a carried-over stock's own opening is ignored, and one who's left out gets none" {
+  opening = each(`{"North":11}`, `{"North":900}`, `{"West":11}`, `{}`)
+  stock = `{"name":"cod","limit":11,"opening":` + opening + "}"
+  expect opening_from(`{"cod":{"South":3}}`, stock) == [[0, 11]]
+}
+
+test "a stock that isn't carried over opens as it would with no earlier agreement" {
+  shares = each(`{}`, `{"cod":{"North":0,"West":0}}`, `{"Cod":{"South":5},"eel":{"West":9}}`)
+  expect opening_from(shares, cod) == [[6, 5]]
+  expect opening_from(shares, `{"name":"cod","limit":11,"opening":{"North":11}}`) == [[11, 0]]
+  expect opening_from(shares, cod, `{"delegations":["North"],"at_most":0}`) == [[0, 11]]
+  expect refusal_from(shares, `{"name":"cod","limit":11,"opening":{"North":900}}`)
+    == "the opening shares of cod don't add up to its limit of 11"
+  expect refusal_from(shares, cod, `{"delegations":["North"],"at_most":5}`)
+    == "the opening table breaks term 1: North, cod: 6 t (at most 5)"
+}
+
+test "a stranger is refused if it has tons of a carried-over stock, whatever the new limit" {
+  stock = each(cod, `{"name":"cod","limit":0}`)
+  expect refusal_from(`{"cod":{"North":5,"West":1000}}`, stock)
+    == "West has 1,000 t of cod in last.json, but isn't a delegation"
+  expect refusal_from(`{"cod":{"north":5}}`, stock)
+    == "north has 5 t of cod in last.json, but isn't a delegation"
+  expect refusal_from(`{"cod":{"North":5,"West":0}}`, stock) == "accepted"
+}
+
+test "a closing term never moves tons that are carried over" {
+  closing = `{"delegations":["North"],"at_most":0}`
+  expect opening_from(`{"cod":{"North":0,"South":10}}`, cod, closing) == [[0, 11]]
+  expect refusal_from(`{"cod":{"North":1,"South":10}}`, cod, closing)
+    == "the opening table breaks term 1: North, cod: 1 t (at most 0); "
+      + "it has shares carried over from last.json"
+}
+
+test "no term bends the rounding of what's carried over" {
+  floor = `{"delegations":["North"],"at_least":"10%"}`
+  expect refusal_from(`{"cod":{"North":100,"South":900}}`, `{"name":"cod","limit":1004}`, floor)
+    .starts_with("the opening table breaks term 1: North, cod: 100 t (at least 101);")
 }
