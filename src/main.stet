@@ -8,6 +8,7 @@ import exec
 import io
 import system
 import tasks
+import ./agreement { EarlierAgreement }
 import ./interruption
 import ./mediator { Count, Outcome, Procedure }
 import ./programs
@@ -20,6 +21,7 @@ import ./treaty { Treaty }
 data Options {
   treaty: cli.File,            // the JSON file that lists the stocks and the delegations
   out: cli.File,               // the folder for agreement.json and the transcripts
+  from: cli.File?,             // open in the proportions of this earlier agreement.json
   timeout: Timeout = 5s,       // how long the programs have to answer each draft
   patience: Count = 5,         // end the talks once a program has missed N drafts in a row
   max_drafts: Count = 10_000,  // end the talks after N drafts
@@ -27,7 +29,7 @@ data Options {
   sandbox: Bool,               // have the kernel keep each program to its own files and pipes
 }
 
-Options is cli.Cli { treaty as "TREATY", out as "OUT" }
+Options is cli.Cli { treaty as "TREATY", out as "OUT", from as "--from FILE" }
 
 fn Options.treaty_folder(self) -> Path { "{@treaty.setting().parent_folder()}" }
 
@@ -61,9 +63,22 @@ claim never uses children.Children.send except [programs.Programs.broadcast]
 
 data CannotBegin { message: Text }
 
-fn read_treaty(file: cli.File) -> Treaty {
-  source = io.read(file.path()) catch e { fail CannotBegin { message: "{e}" } }
-  treaty.parse(source) catch e { fail CannotBegin { message: "{file.text()}: {e.reason}" } }
+fn read_input(file: cli.File) -> List<u8> {
+  io.read(file.path()) catch e { fail CannotBegin { message: "{e}" } }
+}
+
+fn read_agreement(file: cli.File) -> EarlierAgreement {
+  source = read_input(file)
+  agreement.parse(file.text(), source) catch e {
+    fail CannotBegin { message: "{file.text()} isn't a saved agreement: {e.reason}" }
+  }
+}
+
+fn read_treaty(file: cli.File, earlier: EarlierAgreement?) -> Treaty {
+  source = read_input(file)
+  treaty.parse(source, earlier) catch e {
+    fail CannotBegin { message: "{file.text()}: {e.reason}" }
+  }
 }
 
 fn reserve_records(folder: Path) -> Records {
@@ -132,7 +147,8 @@ fn hold_and_publish(treaty: Treaty, options: Options, out: Records) -> Exit {
 }
 
 fn run(options: Options) -> Exit {
-  treaty = read_treaty(options.treaty)
+  earlier = options.from.map(file => read_agreement(file))
+  treaty = read_treaty(options.treaty, earlier)
   if options.sandbox {
     sandbox.try_out(treaty.delegations, options.treaty_folder()) catch e {
       fail CannotBegin { message: e.reason }

@@ -28,6 +28,14 @@ const terms_in_tons: List<Term> = [
   Term { seats: [0], stocks: [1], at_most: 0 },
 ]
 
+// The agreement for talks that open from one. Only cod is carried over. Each share of it comes to a
+// third of a ton over a whole number, so the ton that's left goes to Ann.
+pub const earlier_agreement = `
+  {"draft":40,"shares":{"eel":{"Di":7},"ling":{"Bob":0},"cod":{"Cy":25,"Di":0,"Bob":40,"Ann":10}}}
+  `
+
+const carried_cod: List<Int> = [14, 53, 33]
+
 // Tons, by stock and then by seat.
 type Shares = List<List<Int>>
 
@@ -64,9 +72,17 @@ pub data Expected {
 }
 
 // The talks are limited to one draft for each round.
-pub fn predict(rounds: [Round], patience: Int, seed: u64, has_terms: Bool) -> Expected {
+pub fn predict(
+  rounds: [Round],
+  patience: Int,
+  seed: u64,
+  has_terms: Bool,
+  has_earlier: Bool,
+) -> Expected {
   var expected = Expected { transcripts: names.map(name => "Transcript for {name}\n") }
   var shares = if has_terms { copy opening_with_terms } else { copy opening_shares }
+  if has_earlier { shares[0] = carried_cod }
+
   var adopted: Int? = none, drafts = 0
   var swaps = Search.new(as_quotas(shares), 3, if has_terms { terms_in_tons } else { [] }, seed)
   expected.add_to_all("\nThe opening table\n\n{table_text(shares, has_terms)}")
