@@ -27,6 +27,11 @@ pub fn parse(file: Str, source: [u8]) -> EarlierAgreement {
 
 // Each delegation's saved tons of a stock, or none if the stock isn't carried over.
 pub fn EarlierAgreement.carried_over(self, stock: Str) -> read Map<Text, Tons>? {
+  claim (result is not none) == (@shares.get(stock) is some(saved) and saved.values().sum() > 0)
+  claim if result is some(saved) {
+    @shares.get(stock) is some(listed) and identical(saved, listed)
+  }
+
   saved = try @shares.get(stock)
   if saved.any((_, tons) => tons > 0) { saved } else { none }
 }

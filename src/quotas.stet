@@ -82,10 +82,24 @@ pub fn Division.even_among(limit: Tons, is_open: [Bool]) -> Division? {
   Division { limit, shares }
 }
 
+// Whether a share of a limit is less than a ton away from the fraction `part / whole` of it.
+pub spec fn is_in_proportion(share: Int, limit: Int, part: Int, whole: Int) -> Bool {
+  (share - 1) * whole < limit * part < (share + 1) * whole
+}
+
 // Divides a stock in the proportions of some earlier shares. Each share is rounded down, and the
 // tons that are left over go to the largest fractions, or to the earliest seats among equal ones.
 pub fn Division.in_proportion(limit: Tons, earlier: [Tons]) -> Division {
   require earlier.any(tons => tons > 0)
+  claim result.limit == limit and result.shares.size == earlier.size
+  claim every seat, tons in earlier {
+    is_in_proportion(result.shares[seat], limit, tons, earlier.sum())
+  }
+
+  // Rounding never gives a ton to a seat that had none, or moves one under the same limit.
+  claim every seat, tons in earlier {
+    if tons == 0 or limit == earlier.sum() { result.shares[seat] == tons }
+  }
 
   shares =
     decimal.split_by_weights(limit, earlier.map(tons => Int(tons))) else panic("somebody had tons")

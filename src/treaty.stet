@@ -4,7 +4,7 @@ import printf
 import unicode
 import ./agreement { EarlierAgreement }
 import ./bounds { Bound }
-import ./quotas { Division, Quotas, Tons }
+import ./quotas { Division, Quotas, Tons, is_in_proportion }
 import ./terms { Term, is_closed, keeps_terms, with_commas }
 
 // A delegation's name is also its transcript's, and has to leave room in a file name's 255 bytes.
@@ -79,6 +79,20 @@ pub fn parse(source: [u8], earlier: EarlierAgreement? = none) -> Treaty {
     }
   }
 
+  // A stock that has tons in the earlier agreement is carried over, whatever its `opening` and the
+  // terms say.
+  claim if succeeds and earlier is some(agreement) {
+    every stock, name in result.stock_names {
+      if agreement.shares.get(name) is some(saved) and saved.values().sum() > 0 {
+        carries_over(
+          result.opening.stocks[stock],
+          saved,
+          result.delegations.map(delegation => Text(delegation.name)),
+        )
+      }
+    }
+  }
+
   // No term is dropped.
   claim if succeeds {
     any json.decode_strict<TreatyFile>(_, _, _) returned file {
@@ -108,6 +122,10 @@ pub fn parse(source: [u8], earlier: EarlierAgreement? = none) -> Treaty {
 
   var stocks = List<Division>(), origin = ""
   for at, stock in file.stocks {
+    invariant stocks.size == at and every done, division in stocks {
+      division.limit == file.stocks[done].limit and division.shares.size == names.size
+    }
+
     if earlier is some(agreement) and agreement.carried_over(stock.name) is some(saved) {
       stocks.push(carried_division(stock, saved, agreement.file, names))
       origin = "; it has shares carried over from {agreement.file}"
@@ -136,6 +154,19 @@ fn check_distinct(names: [Text], kind: Str) {
   }
 }
 
+// Whether all the saved tons are the delegations', and each one's share is in proportion to its
+// own. It's exactly those tons if it had none, or if the limit is the same as it was.
+spec fn carries_over(division: Division, saved: Map<Text, Tons>, delegations: [Text]) -> Bool {
+  total = saved.values().sum()
+  (every holder, tons in saved { tons == 0 or delegations.has(holder) })
+    and division.shares.size == delegations.size
+    and every seat, name in delegations {
+      tons = saved.get(name) else 0
+      is_in_proportion(division.shares[seat], division.limit, tons, total)
+        and if tons == 0 or division.limit == total { division.shares[seat] == tons }
+    }
+}
+
 // `saved` is each delegation's tons of this stock, in the earlier agreement that `file` names.
 fn carried_division(
   stock: StockEntry,
@@ -143,8 +174,21 @@ fn carried_division(
   file: Str,
   delegations: [Text],
 ) -> Division {
+  proved require are_distinct(delegations)
+  claim fails == any name, tons in saved { tons > 0 and not delegations.has(name) }
+  claim if succeeds {
+    result.limit == stock.limit and carries_over(result, saved, delegations)
+  }
+
   var held = List<Tons>.filled(delegations.size, 0)
   for name, tons in saved {
+    invariant held.size == delegations.size
+    invariant every other, holder in delegations {
+      held[other] == if _rest.has(holder) { 0 } else { saved.get(holder) else 0 }
+    }
+
+    invariant held.sum() + _rest.entry_list().sum(entry => entry.value) == saved.values().sum()
+
     if tons == 0 { continue }
     seat = delegations.find(name) else fail InvalidTreaty {
       reason: "{name} has {tons.with_commas()} t of {stock.name} in {file}, but isn't a delegation",
