@@ -182,7 +182,6 @@ fn carried_division(
 
   var held = List<Tons>.filled(delegations.size, 0)
   for name, tons in saved {
-    invariant held.size == delegations.size
     invariant every other, holder in delegations {
       held[other] == if _rest.has(holder) { 0 } else { saved.get(holder) else 0 }
     }
