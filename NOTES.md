@@ -57,8 +57,8 @@ README.md's "Limits" says where rules 4 to 6 stop.
   repeated key, is reported for the whole file and not under a term's number.
 - A stock of 0 t may be closed to everybody. If one with tons is, and it has an `opening`, that's
   reported as a broken opening.
-- A carried-over share is its exact proportion, rounded down. The tons left over go one each to the
-  largest fractions, and among equal ones to the delegations that are first in the treaty.
+- When carried-over shares have equal fractions, a ton that's left over goes to the delegation that's
+  first in the treaty. The order in the earlier agreement never matters.
 - A carried-over stock's own `opening` needn't add up or name delegations, but still has to be
   written in whole tons that aren't negative.
 - A term that closes a carried-over stock hands nobody's tons to the others. If that delegation
