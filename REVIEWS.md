@@ -74,3 +74,93 @@ In a scratch copy, three slips at once left all 166 claims proved: printing the 
 place of the result, dropping every "worse" line between reading and hearing it, and letting a
 sandboxed program read everything. The committed program has none of these slips. README.md now says
 that those parts are only tested.
+
+## 2027-01-07, second review, of commit 67a9259
+The first review's bugs are still open, since no code has changed. This one looked at other kinds of
+priorities, at real languages in the sandbox, and at how the mediator is started. It found three
+more bugs. None breaks a sum, a term or the rule for adopting a draft.
+
+Bugs 3 and 4 use this treaty, with a copy of example/delegate.py beside it:
+
+    {"stocks": [STOCKS], "delegations": [
+      {"name": "A", "command": ["./delegate.py", "a.json"]},
+      {"name": "B", "command": ["./delegate.py", "b.json"]}]}
+
+### Bug 3: a gift that everybody would call better is never proposed
+A holds cod that it wants to be rid of, and wants herring even less. There are no terms.
+
+    STOCKS  {"name": "cod", "limit": 1000, "opening": {"A": 1000}},
+            {"name": "herring", "limit": 1000, "opening": {"B": 1000}}
+    a.json  {"cod": {"value": -1, "most": 1000}, "herring": {"value": -5, "most": 1000}}
+    b.json  {"cod": {"value": 10, "most": 1000}, "herring": {"value": 10, "most": 1000}}
+
+**Right:** A gives B its cod. Asked directly, both programs call that better, and README.md says that
+gifts are tried. With herring left out of the treaty, it's adopted as draft 1.
+
+**Seen:** "there are no more swaps to try" after 16 drafts, nothing adopted, and exit code 0, with
+each of seeds 1 to 8. In seed 1's transcript, no draft is a gift of cod, of any size.
+
+### Bug 4: with no terms, a deal crawls 3 t at a time until the drafts run out
+Each delegation pays a fee of 2 for each ton that it can't catch. So in delegate.py's `score`, add
+`- 2 * max(0, table[stock][me] - want["most"])` to each stock's value.
+
+    STOCKS  {"name": "cod", "limit": 160000}, {"name": "herring", "limit": 230000}
+    a.json  {"cod": {"value": 16, "most": 70000}, "herring": {"value": 2, "most": 100}}
+    b.json  {"cod": {"value": 5, "most": 150000}, "herring": {"value": 16, "most": 200000}}
+
+**Right:** A ends with 70,000 t of cod and B with 90,000 t, in a few hundred drafts. Going on with
+`--from` gets there in 155. README.md warns of a crawl only where a term leaves a few tons of room.
+
+**Seen:** it stops at the limit of 10,000 drafts, with exit code 0. The last 6,310 are all "A gives B
+3 t of cod", and all are adopted. B has 29,847 t, and both would still gain by moving 60,153 t more.
+Seeds 2 to 4 do much the same. With no limit it takes 30,122 drafts, which is over 8 hours if a
+program takes a second to answer. Of 200 random treaties with such a fee, 5 reached the limit.
+
+### Bug 5: README.md's way to set a variable keeps a sandboxed program from running
+README.md says to "start its command with `env NAME=VALUE`". In example/treaty.json, make Norway's
+command `["env", "MODE=fast", "./delegate.py", "norway.json"]`, and run it with `--sandbox`.
+
+**Right:** the example's usual result, draft 530, as without `--sandbox`. Or else a refusal with exit
+code 2: by rule 9 in NOTES.md, a script that the sandbox can't start never leaves a result.
+
+**Seen:** "the program of Norway exited with code 126", exit code 1, and the opening table is saved
+as the result. Only Norway's transcript has the reason, "Permission denied". It works once
+delegate.py is added to `files`, which README.md doesn't say. It does say that `env` with a missing
+command counts as quitting, but this command isn't missing.
+
+### More gaps, for the owner to decide
+- **A program that calls small changes "same" can lose most of its quota.** In the example, let the
+  Faroes say same when their score changes by 0.1% or less. They open with 10,000, 80,000 and
+  50,000 t, and end with 0, 0 and 19,993 t, a quarter of their score, with exit code 0. Seeds 2 to 5
+  do much the same. Every one of the 2,223 adoptions follows SPEC.md, so this isn't listed as a bug.
+  But README.md says "The result is no worse for anybody by their own answers", and their program
+  calls the result worse than the opening table. Nothing warns a delegation that "same" has to be
+  exact, and nobody is asked about the result as a whole.
+- **A bystander can work out another's answers and prices.** In the example, the Faroes' transcript
+  shows Iceland being offered ever more cod for its mackerel in drafts 2 to 6, until one is adopted.
+  So Iceland said worse four times, and values a ton of mackerel at 0.23 to 0.32 t of cod. Both are
+  true. README.md's "Limits" allows inference, but its example is only of a partner in the swap.
+- **The default of 10,000 drafts is too few for middling talks.** With the example's kind of
+  priorities, all 8 random treaties of 6 to 50 delegations and 3 to 12 stocks reached it. In those of
+  8 or more, a two-way swap was left that would raise a score by 1% to 20%. Standard error says that
+  the limit was reached, but the exit code is 0, and the records don't say so.
+- **A program can take any amount of memory, even in the sandbox,** where one took 2 GiB. If the
+  mediator were then killed for lack of memory, the records would be lost. That wasn't tried.
+- **Without `--sandbox`, a program's processes can outlive the mediator.** One ran `kill -9 $PPID`,
+  and its two children were still running after the talks.
+
+### What else was tried, and held
+- 1,188 random treaties of 2 to 4 delegations, with linear, capped or diminishing values, and stocks
+  from 10 t to 2,000,000 t. None reached the limit on drafts, and a search on a grid found no two-way
+  swap left that was worth 0.3% of a score. Also 25 pairs whose prices differ by under 1%.
+- OUT and the treaty's folder through links and `..`, or with newlines and bad UTF-8. Options in any
+  order, and at their largest. README.md's second season opens with the table that it shows.
+- Starting with closed standard streams, ignored or blocked signals, no variables, odd umasks, and
+  low limits on open files and file size.
+- Programs that signal their own group, leave it, go into the background, trace themselves, end their
+  main thread, close their output, reply with CRLF, or answer beside a flood.
+- Go, Rust, Perl, Bash and asyncio programs in the sandbox, and odd entries in `files`. A spy there
+  got no inherited descriptor, and couldn't use file attributes, inotify, io_uring or pidfds. It
+  could learn a file's size and where a link leads.
+- Suspending the mediator during a vote. An answer that came in time still counts. So does one that
+  came after the timeout but before it was resumed, which is still about the open draft.
