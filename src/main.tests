@@ -344,6 +344,21 @@ test "the records of earlier talks are never replaced" with scenarios {
   })
 }
 
+test "slow talks whose folder was removed leave the next talks' records alone" with scenarios {
+  with_programs("honest", "silent", () => {
+    slow = start_command("treaty.json out")
+    expect slow.wait_for_exit(1s) is none
+    io.remove_tree("out")
+    write_file("treaty.json", treaty_with("honest", "honest"))
+    expect mediate("--max-drafts 1").exit_code == 0
+
+    exit_code = slow.wait_for_exit(1m)
+    expect saved_agreement().starts_with(`{"draft":1,`) and transcript("North") == north_transcript
+    expect exit_code == 3 and slow.stdout() == no_agreement
+    expect slow.stderr().starts_with("mediator: can't save the records: ")
+  })
+}
+
 test "a folder with only a part of earlier records is refused too" with scenarios {
   with_programs("honest", "honest", () => {
     earlier = each("out/agreement.json", "out/transcripts/North.txt")
