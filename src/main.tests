@@ -359,6 +359,88 @@ test "slow talks whose folder was removed leave the next talks' records alone" w
   })
 }
 
+// What an operator may do to the folder for the records, while the talks go on.
+type Meddling =
+  | remove(Place)
+  | rename(Place, Place)
+  | link(Place, Place)
+  | copy_in_agreement(Place)
+  | copy_in_transcript(Place, is_same_name: Bool)
+  | hold_talks(Place)
+
+table Place       | text: Str {
+  out             | "out"
+  out_transcripts | "out/transcripts"
+  old             | "old"
+  old_transcripts | "old/transcripts"
+}
+
+fn Place.path(self) -> Path { system.any_path(@text) }
+
+type Meddlings = List<Meddling> where it.size <= 4
+
+fn meddle(meddling: Meddling) {
+  match meddling {
+    :remove(place) => io.remove_tree(place.path())
+    :rename(from, to) => io.rename_new(from.path(), to.path())
+    :link(at, target) => file_details.make_symlink(target.path(), at.path())
+    :copy_in_agreement(place) => {
+      io.make_folders(place.path())
+      io.save("{place.path()}/agreement.json", "of other talks")
+    }
+    :copy_in_transcript(place, is_same_name) => {
+      name = if is_same_name { "South" } else { "West" }
+      io.make_private_folders("{place.path()}/transcripts")
+      io.save("{place.path()}/transcripts/{name}.txt", "of other talks")
+    }
+    :hold_talks(place) => _ = run_command("other.json {place.text} --max-drafts 1")
+  }
+}
+
+// Every file below the current folder, by its path.
+fn all_files() -> Map<Text, Text> {
+  var files = Map<Text, Text>()
+  for entry in io.walk(".", _ => true) {
+    if entry.stat.kind is :file {
+      files[entry.name] = read_file(entry.name) else panic("it was listed")
+    }
+  }
+
+  files
+}
+
+test "whatever is done to its folder, a mediator leaves other talks' records alone" (
+  meddlings: Meddlings,
+) with scenarios {
+  with_programs("honest", "silent", () => {
+    write_file("other.json", treaty_with("honest", "honest"))
+    slow = start_command("treaty.json out --timeout 1m --patience 1")
+    expect slow.wait_for_exit(1s) is none
+    for meddling in meddlings {
+      meddle(meddling) catch _ {}
+    }
+
+    before = all_files()
+    exit_code = slow.wait_for_exit(2m)
+    after = all_files()
+    expect before.all((path, text) => after.get(path) == text)
+    expect slow.stdout() == no_agreement
+    expect exit_code == if slow.stderr().contains("can't save") { 3 } else { 1 }
+
+    // It saves all of its records in a folder that has no others, or else it saves none.
+    added = after.keys().filter(path => not before.has(path)).sorted()
+    if exit_code == 3 {
+      expect added.is_empty()
+    } else {
+      folder = added[0].trim_suffix("agreement.json")
+      expect added == ["agreement.json", "transcripts/North.txt", "transcripts/South.txt"].map(
+        name => folder + name
+      )
+      expect not before.has(folder + "transcripts/West.txt")
+    }
+  })
+}
+
 test "a folder with only a part of earlier records is refused too" with scenarios {
   with_programs("honest", "honest", () => {
     earlier = each("out/agreement.json", "out/transcripts/North.txt")
