@@ -20,6 +20,7 @@
 11. No term moves a ton from the opening table without everybody's consent.
 12. A carried-over stock whose limit hasn't changed opens with exactly the saved tons.
 13. Without `--from`, no earlier agreement affects a draft or a record.
+14. A mediator never changes the records of other talks.
 
 README.md's "Limits" says where rules 4 to 6 stop.
 
@@ -44,6 +45,8 @@ README.md's "Limits" says where rules 4 to 6 stop.
 - A repeated Ctrl-C doesn't lose the records. Only the operator's user can read the transcripts.
 - A folder that has the records of earlier talks, that another mediator is using or that can't be
   written to is refused. So is one whose transcripts/ is a link that leads out of it.
+- Nothing is saved if the reserved folder has gained an agreement.json, or a .txt file in
+  transcripts/, while the talks ran. The exit code is then 3.
 - A treaty needs a stock and two delegations. Names have to differ by more than case. A delegation's
   name is a file name, so it has no slash, no leading dot and at most 200 bytes.
 - In an even opening, the first delegations that the stock is open to each get one of the tons left

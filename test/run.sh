@@ -114,6 +114,19 @@ timeout 30 "$PROGRAM" talks/treaty.json out --max-drafts 1 > /dev/full 2> errors
 [ "$code" = 3 ] || fail "expected exit code 3 for lost output, but got $code"
 expect_text out/agreement.json '"draft": 1,'
 
+# The records go in the folder that was reserved or nowhere, whatever has taken its name since.
+replace_out='mkdir -p ../out/transcripts; echo other > ../out/agreement.json; exec ./agreeable'
+seat "rm -r ../out; $replace_out"
+mediate 3 --max-drafts 1
+expect_text printed 'The agreement is draft 1,'
+expect_text errors "can't save the records"
+[ "$(cat out/agreement.json; ls out/transcripts)" = other ] || fail 'other records were changed'
+
+seat "mv ../out ../moved; $replace_out"
+mediate 0 --max-drafts 1
+expect_text moved/agreement.json '"draft": 1,'
+[ "$(cat out/agreement.json; ls out/transcripts)" = other ] || fail 'other records were changed'
+
 # Starts the mediator with a program that accepts one draft, and then hangs. Any further arguments
 # are options for env.
 start_and_hang() {
