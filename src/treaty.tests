@@ -212,8 +212,8 @@ test "a closing term never moves tons that are carried over" {
       + "it has shares carried over from last.json"
 }
 
-test "no term bends the rounding of what's carried over" {
+test "a ton that's left over goes where a term needs it" {
   floor = `{"delegations":["North"],"at_least":"10%"}`
-  expect refusal_from(`{"cod":{"North":100,"South":900}}`, `{"name":"cod","limit":1004}`, floor)
-    .starts_with("the opening table breaks term 1: North, cod: 100 t (at least 101);")
+  expect opening_from(`{"cod":{"North":100,"South":900}}`, `{"name":"cod","limit":1004}`, floor)
+    == [[101, 903]]
 }
