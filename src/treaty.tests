@@ -1,4 +1,5 @@
 import ./quotas { NamedShares }
+import ./samples { Sketch, terms_around }
 
 const cod = `{"name":"cod","limit":11}`
 const north = `{"name":"North","command":["./north","--quiet"]}`
@@ -216,4 +217,108 @@ test "a ton that's left over goes where a term needs it" {
   floor = `{"delegations":["North"],"at_least":"10%"}`
   expect opening_from(`{"cod":{"North":100,"South":900}}`, `{"name":"cod","limit":1004}`, floor)
     == [[101, 903]]
+}
+
+test "if no placing keeps every term, the refusal is of the usual rounding" {
+  floors = `{"delegations":["North"],"at_least":"10%"},{"delegations":["South"],"at_least":"90%"}`
+  expect refusal_from(`{"cod":{"North":100,"South":900}}`, `{"name":"cod","limit":1004}`, floors)
+    == "the opening table breaks term 1: North, cod: 100 t (at least 101); "
+      + "it has shares carried over from last.json"
+}
+
+// Opens a season whose stocks and delegations are named by their positions, or returns none if it's
+// refused. The first delegation has all of a stock that isn't carried over.
+fn open_season(limits: [Tons], earlier: [List<Tons>], terms: [Term]) -> Quotas? {
+  var stocks = List<StockEntry>(), shares = NamedShares()
+  for at, limit in limits {
+    stocks.push(StockEntry { name: "{at}", limit, opening: Map.of_pairs([("0", limit)]) })
+    shares["{at}"] =
+      Map.of_pairs(List.filled_by(earlier[at].size, seat => ("{seat}", earlier[at][seat])))
+  }
+
+  file = TreatyFile {
+    stocks,
+    delegations: List.filled_by(earlier[0].size, seat => Delegation {
+      name: "{seat}",
+      command: ["x"],
+    }),
+    terms: terms.map(term => as_written(term)),
+  }
+
+  treaty = parse(json.encode(file), EarlierAgreement { file: "last.json", shares }) catch _ {
+    return none
+  }
+
+  treaty.opening
+}
+
+fn as_written(term: Term) -> json.RawJson {
+  seats = json.encode(term.seats.map(seat => "{seat}"))
+  stocks = json.encode(term.stocks.map(stock => "{stock}"))
+  ceiling = term.at_most.map(tons => "{tons}") else "null"
+  json.try_decode<json.RawJson>(
+    `{"delegations":`
+      + seats
+      + `,"stocks":`
+      + stocks
+      + `,"at_least":`
+      + "{term.at_least else 0}"
+      + `,"at_most":`
+      + ceiling
+      + "}"
+  ) else panic("that's JSON")
+}
+
+// Every division whose shares are each less than a ton from their exact proportions.
+fn all_roundings(limit: Tons, earlier: [Tons]) -> List<Division> {
+  total = earlier.sum()
+  var lists: List<List<Tons>> = [[]]
+  for seat, tons in earlier {
+    choices: List<Tons> = if total == 0 {
+      [if seat == 0 { limit } else { 0 }]
+    } else {
+      List
+        .filled_by(limit + 1, share => Tons(share))
+        .filter(share => (share * total - limit * tons).abs() < total)
+    }
+
+    lists = lists.flat_map(list => choices.map(share => list + [share]))
+  }
+
+  lists.filter_map(shares => Division.of_shares(limit, shares))
+}
+
+type FewTons = Int where 0 <= it <= 12
+
+// Each sketch is drawn around the rounding that its number picks, so they may or may not clash.
+type Sketches = List<(Sketch, u8)> where it.size <= 6
+
+test "a season is refused only if no rounding keeps its terms, and is bent only if it has to be" (
+  drawn: [(FewTons, [FewTons; 4]); 3],
+  sketches: Sketches,
+) {
+  limits = drawn.map(((limit, _)) => Tons(limit))
+  earlier = drawn.map(((_, shares)) => shares.map(tons => Tons(tons)))
+  var tables: List<Quotas> = [Quotas { stocks: [] }]
+  for stock, limit in limits {
+    divisions = all_roundings(limit, earlier[stock])
+    tables =
+      tables.flat_map(table => divisions.map(next => Quotas { stocks: table.stocks + [next] }))
+  }
+
+  terms =
+    sketches.flat_map(((sketch, pick)) => terms_around(tables[Int(pick) % tables.size], [sketch]))
+  tables.retain(table => terms.all(term => term.is_kept_by(table)))
+  usual = open_season(limits, earlier, []) else panic("there's no term to break")
+  opening = open_season(limits, earlier, terms) else {
+    expect tables.is_empty()
+    return
+  }
+
+  expect tables.has(opening)
+  for stock in 0..3 {
+    if tables.has(usual) or not terms.any(term => term.stocks.has(stock)) {
+      expect opening.stocks[stock] == usual.stocks[stock]
+    }
+  }
 }
