@@ -1,9 +1,6 @@
 # Notes
 ## Open questions
-- With `--from`, should the rounding bend to keep a term? Today it doesn't (rule 11), and a table
-  that breaks one is refused (rule 10). So a season that ended right on a percentage bound can be
-  refused under a new limit: 10% of 1,004 t carries over as 100 t, where a floor of "10%" is 101 t.
-  The operator then has to change the term or the earlier agreement.
+None.
 
 ## Rules that must always hold
 1. Each stock's shares are whole tons, none is negative, and they add up to the stock's limit.
@@ -17,10 +14,12 @@
    and shows nothing of another's program.
 9. A script that the sandbox can't start never leaves a result.
 10. Every table that's proposed, printed or saved keeps every term, however the talks end.
-11. No term moves a ton from the opening table without everybody's consent.
+11. No term moves a ton from the opening table without everybody's consent. The tons that are left
+    over from carrying over are nobody's until that table is made.
 12. A carried-over stock whose limit hasn't changed opens with exactly the saved tons.
 13. Without `--from`, no earlier agreement affects a draft or a record.
 14. A mediator never changes the records of other talks.
+15. A carried-over share is less than a ton from its exact proportion.
 
 README.md's "Limits" says where rules 4 to 6 stop.
 
@@ -61,11 +60,14 @@ README.md's "Limits" says where rules 4 to 6 stop.
 - A stock of 0 t may be closed to everybody. If one with tons is, and it has an `opening`, that's
   reported as a broken opening.
 - When carried-over shares have equal fractions, a ton that's left over goes to the delegation that's
-  first in the treaty. The order in the earlier agreement never matters.
+  first in the treaty, unless a term needs it elsewhere. The order in the earlier agreement never
+  matters.
+- Terms place the leftover tons only of carried-over stocks, and never of an even opening.
+- If no placing keeps every term, the error gives the terms that the usual rounding breaks.
 - A carried-over stock's own `opening` needn't add up or name delegations, but still has to be
   written in whole tons that aren't negative.
 - A term that closes a carried-over stock hands nobody's tons to the others. If that delegation
-  would open with some, it's reported as a broken opening.
+  has a ton or more even after rounding down, it's reported as a broken opening.
 - An earlier agreement has to have `draft`, a whole number or null, and `shares`, and nothing else.
   A negative or fractional share is refused even in a stock that isn't carried over.
 - A stranger who has 0 t of a carried-over stock is ignored. One who has more is refused even if the

@@ -45,20 +45,14 @@ pub fn Leeway.caps_on(self, swap: [Transfer]) -> List<Cap> {
     for position in @by_stock[transfer.stock] {
       slack = @slacks[position]
       if slack.room(transfer.from, transfer.to) is some(room) and room < transfer.tons {
-        effect = effect_on(slack.term, transfer)
-        offset_by = swap.find_where(other => effect_on(slack.term, other) == -effect)
+        effect = slack.term.effect_of(transfer)
+        offset_by = swap.find_where(other => slack.term.effect_of(other) == -effect)
         caps.push(Cap { at, tons: Tons(room), offset_by })
       }
     }
   }
 
   caps
-}
-
-// What each ton of a transfer adds to a term's sum.
-fn effect_on(term: Term, transfer: Transfer) -> Int {
-  if not term.stocks.has(transfer.stock) { return 0 }
-  Int(term.seats.has(transfer.to)) - Int(term.seats.has(transfer.from))
 }
 
 // Whether not even a ton of `stock` may pass between these seats in any swap of these stocks,

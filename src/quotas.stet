@@ -87,23 +87,46 @@ pub spec fn is_in_proportion(share: Int, limit: Int, part: Int, whole: Int) -> B
   (share - 1) * whole < limit * part < (share + 1) * whole
 }
 
+// Whether every share is in proportion to an earlier one. Rounding never gives a ton to a seat that
+// had none, or moves one under the same limit.
+pub spec fn is_rounding_of(division: Division, earlier: [Tons]) -> Bool {
+  division.shares.size == earlier.size and every seat, tons in earlier {
+    is_in_proportion(division.shares[seat], division.limit, tons, earlier.sum())
+      and if tons == 0 or division.limit == earlier.sum() { division.shares[seat] == tons }
+  }
+}
+
 // Divides a stock in the proportions of some earlier shares. Each share is rounded down, and the
 // tons that are left over go to the largest fractions, or to the earliest seats among equal ones.
 pub fn Division.in_proportion(limit: Tons, earlier: [Tons]) -> Division {
   require earlier.any(tons => tons > 0)
-  claim result.limit == limit and result.shares.size == earlier.size
-  claim every seat, tons in earlier {
-    is_in_proportion(result.shares[seat], limit, tons, earlier.sum())
-  }
-
-  // Rounding never gives a ton to a seat that had none, or moves one under the same limit.
-  claim every seat, tons in earlier {
-    if tons == 0 or limit == earlier.sum() { result.shares[seat] == tons }
-  }
+  claim result.limit == limit and is_rounding_of(result, earlier)
 
   shares =
     decimal.split_by_weights(limit, earlier.map(tons => Int(tons))) else panic("somebody had tons")
   Division { limit, shares: shares.map(tons => Tons(tons)) }
+}
+
+// How a share compares with its exact proportion.
+pub type Rounded = down | exact | up
+
+// Says how each share was rounded, in a division that's in the proportions of these earlier shares.
+pub fn Division.rounded_from(self, earlier: [Tons]) -> List<Rounded> {
+  total = earlier.sum(tons => i128(tons))
+  List.filled_by(earlier.size, seat => {
+    excess = total * @shares[seat] - i128(@limit) * earlier[seat]
+    if excess < 0 { :down } else if excess > 0 { :up } else { :exact }
+  })
+}
+
+// Moves a ton from a share that was rounded up to one that was rounded down.
+pub fn Division.move_leftover(edit self, from: Seat, to: Seat, earlier: [Tons]) {
+  require @rounded_from(earlier)[from] is :up and @rounded_from(earlier)[to] is :down
+  claim @limit == old @limit and @shares.size == old @shares.size
+  claim if is_rounding_of(old self, earlier) { is_rounding_of(self, earlier) }
+
+  @shares[from] -= 1
+  @shares[to] += 1
 }
 
 // `stock` is a position in the treaty's list of stocks.

@@ -1,5 +1,5 @@
 // The treaty's public terms, which every quota table has to keep.
-import ./quotas { Quotas, Seat }
+import ./quotas { Quotas, Seat, Transfer }
 
 // Bounds on all the tons that these seats hold of these stocks. Both are inclusive. A sum over
 // several stocks may not fit in an Int.
@@ -42,6 +42,12 @@ pub fn Term.is_kept_by(self, table: Quotas) -> Bool {
 
   sum = @sum_in(table)
   (@at_least else sum) <= sum <= (@at_most else sum)
+}
+
+// What each ton of a transfer adds to the sum.
+pub fn Term.effect_of(self, transfer: Transfer) -> Int {
+  if not @stocks.has(transfer.stock) { return 0 }
+  Int(@seats.has(transfer.to)) - Int(@seats.has(transfer.from))
 }
 
 // Words the sum and its bounds, as in "Faroes, cod: 8,000 t (at least 8,000)".

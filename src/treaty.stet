@@ -4,7 +4,8 @@ import printf
 import unicode
 import ./agreement { EarlierAgreement }
 import ./bounds { Bound }
-import ./quotas { Division, Quotas, Tons, is_in_proportion }
+import ./leftovers
+import ./quotas { Division, Quotas, Tons, is_in_proportion, is_rounding_of }
 import ./terms { Term, is_closed, keeps_terms, with_commas }
 
 // A delegation's name is also its transcript's, and has to leave room in a file name's 255 bytes.
@@ -120,21 +121,35 @@ pub fn parse(source: [u8], earlier: EarlierAgreement? = none) -> Treaty {
     terms.push(term)
   }
 
-  var stocks = List<Division>(), origin = ""
+  var stocks = List<Division>(), carried = List<List<Tons>?>(), origin = ""
   for at, stock in file.stocks {
     invariant stocks.size == at and every done, division in stocks {
       division.limit == file.stocks[done].limit and division.shares.size == names.size
     }
 
+    invariant carried.size == at and every done, division in stocks {
+      if earlier is some(agreement)
+          and agreement.shares.get(stock_names[done]) is some(saved)
+          and saved.values().sum() > 0 {
+        carried[done] is some(shares)
+          and lists_by_seat(shares, saved, names)
+          and is_rounding_of(division, shares)
+      }
+    }
+
     if earlier is some(agreement) and agreement.carried_over(stock.name) is some(saved) {
-      stocks.push(carried_division(stock, saved, agreement.file, names))
+      shares = earlier_shares(stock, saved, agreement.file, names)
+      stocks.push(Division.in_proportion(stock.limit, shares))
+      carried.push(shares)
       origin = "; it has shares carried over from {agreement.file}"
     } else {
       stocks.push(opening_division(stock, at, names, terms))
+      carried.push(none)
     }
   }
 
-  opening = Quotas { stocks }
+  usual = Quotas { stocks }
+  opening = leftovers.place(usual, carried, terms) else usual
   check_opening(opening, terms, names, stock_names) catch e {
     fail InvalidTreaty { reason: e.reason + origin }
   }
@@ -167,18 +182,25 @@ spec fn carries_over(division: Division, saved: Map<Text, Tons>, delegations: [T
     }
 }
 
-// `saved` is each delegation's tons of this stock, in the earlier agreement that `file` names.
-fn carried_division(
+// Whether all the saved tons are the delegations', and `shares` has each one's.
+spec fn lists_by_seat(shares: [Tons], saved: Map<Text, Tons>, delegations: [Text]) -> Bool {
+  (every holder, tons in saved { tons == 0 or delegations.has(holder) })
+    and shares.size == delegations.size
+    and shares.sum() == saved.values().sum()
+    and every seat, name in delegations { shares[seat] == (saved.get(name) else 0) }
+}
+
+// Returns each seat's tons of this stock. `saved` has them by name, from the earlier agreement that
+// `file` names.
+fn earlier_shares(
   stock: StockEntry,
   saved: Map<Text, Tons>,
   file: Str,
   delegations: [Text],
-) -> Division {
+) -> List<Tons> {
   proved require are_distinct(delegations)
   claim fails == any name, tons in saved { tons > 0 and not delegations.has(name) }
-  claim if succeeds {
-    result.limit == stock.limit and carries_over(result, saved, delegations)
-  }
+  claim if succeeds { lists_by_seat(result, saved, delegations) }
 
   var held = List<Tons>.filled(delegations.size, 0)
   for name, tons in saved {
@@ -196,7 +218,7 @@ fn carried_division(
     held[seat] = tons
   }
 
-  Division.in_proportion(stock.limit, held)
+  held
 }
 
 // `position` is the stock's own, in the treaty's list.

@@ -1,5 +1,6 @@
+import random
 import ./quotas { NamedShares }
-import ./samples { Sketch, terms_around }
+import ./samples { Gap, Sketch, terms_around }
 
 const cod = `{"name":"cod","limit":11}`
 const north = `{"name":"North","command":["./north","--quiet"]}`
@@ -288,17 +289,17 @@ fn all_roundings(limit: Tons, earlier: [Tons]) -> List<Division> {
   lists.filter_map(shares => Division.of_shares(limit, shares))
 }
 
-type FewTons = Int where 0 <= it <= 12
-
-// Each sketch is drawn around the rounding that its number picks, so they may or may not clash.
-type Sketches = List<(Sketch, u8)> where it.size <= 6
-
+// Generated values lean toward 0, and would seldom make terms interlock or clash.
 test "a season is refused only if no rounding keeps its terms, and is bent only if it has to be" (
-  drawn: [(FewTons, [FewTons; 4]); 3],
-  sketches: Sketches,
+  seed: u64,
 ) {
-  limits = drawn.map(((limit, _)) => Tons(limit))
-  earlier = drawn.map(((_, shares)) => shares.map(tons => Tons(tons)))
+  var rng = random.new(seed)
+  limits = List.filled_by(3, _ => Tons(rng.below(13)))
+  earlier: List<List<Tons>> = List.filled_by(3, _ => {
+    is_carried = rng.below(8) > 0
+    List.filled_by(4, _ => if is_carried { Tons(rng.below(13)) } else { 0 })
+  })
+
   var tables: List<Quotas> = [Quotas { stocks: [] }]
   for stock, limit in limits {
     divisions = all_roundings(limit, earlier[stock])
@@ -306,8 +307,20 @@ test "a season is refused only if no rounding keeps its terms, and is bent only 
       tables.flat_map(table => divisions.map(next => Quotas { stocks: table.stocks + [next] }))
   }
 
-  terms =
-    sketches.flat_map(((sketch, pick)) => terms_around(tables[Int(pick) % tables.size], [sketch]))
+  // Each term is right on its bounds in one of the tables.
+  var terms = List<Term>()
+  for _ in 0..=rng.below(8) {
+    gaps: List<Gap> = [:on_bound, :unbounded]
+    sketch = Sketch {
+      seats: u8(rng.below(256)),
+      stocks: u8(rng.below(256)),
+      below: gaps[rng.below(2)],
+      above: gaps[rng.below(2)],
+    }
+
+    terms += terms_around(tables[rng.below(tables.size)], [sketch])
+  }
+
   tables.retain(table => terms.all(term => term.is_kept_by(table)))
   usual = open_season(limits, earlier, []) else panic("there's no term to break")
   opening = open_season(limits, earlier, terms) else {
@@ -321,4 +334,49 @@ test "a season is refused only if no rounding keeps its terms, and is bent only 
       expect opening.stocks[stock] == usual.stocks[stock]
     }
   }
+}
+
+test "many terms that interlock are kept, in a large table" (seed: u64) {
+  var rng = random.new(seed)
+  (seats, stocks) = (8, 30)
+  limits = List.filled_by(stocks, _ => Tons(rng.below(100_000)))
+  earlier = List.filled_by(stocks, _ => List.filled_by(seats, _ => Tons(1 + rng.below(100_000))))
+
+  // In this table, the earliest seats get all the tons that are left over.
+  witness = Quotas {
+    stocks: List.filled_by(stocks, stock => {
+      (limit, total) = (limits[stock], earlier[stock].sum())
+      var shares = earlier[stock].map(tons => Tons(limit * tons / total))
+      for seat, tons in earlier[stock] {
+        if shares.sum() < limit and limit * tons % total != 0 { shares[seat] += 1 }
+      }
+
+      Division.of_shares(limit, shares) else panic("every ton is placed")
+    }),
+  }
+
+  // Every seat's total is pinned, and so is one share of each stock.
+  var terms = List.filled_by(seats, seat => Term {
+    seats: [seat],
+    stocks: List.filled_by(stocks, stock => Size(stock)),
+  })
+
+  for stock in 0..stocks {
+    terms.push(Term { seats: [Size(rng.below(seats))], stocks: [stock] })
+  }
+
+  for edit term in terms {
+    sum = term.sum_in(witness)
+    (term.at_least, term.at_most) = (sum, sum)
+  }
+
+  expect open_season(limits, earlier, terms) is not none
+}
+
+test "the search for a placing gives up, where there are too many to try" {
+  // Each seat's share of each stock is half a ton, and the floors come to a ton too many.
+  stocks = List.filled_by(40, stock => Size(stock))
+  floors = List.filled_by(4, seat => Term { seats: [seat], stocks, at_least: 20 + Int(seat == 3) })
+  expect open_season(List.filled(40, 2), List.filled(40, [1, 1, 1, 1]), floors) is none
+  expect open_season(List.filled(40, 2), List.filled(40, [1, 1, 1, 1]), floors[1..]) is not none
 }

@@ -139,6 +139,70 @@ check_refusal("nowhere.json")
 check_refusal("treaty/t.json")
 
 
+def term(delegation, *stocks, **bounds):
+    return {"delegations": [delegation], "stocks": stocks or None, **bounds}
+
+
+# The tons that are left over go where the terms need them.
+write_agreement(12, cod={"Norway": 900, "Faroes": 100}, herring={"Norway": 1800, "Faroes": 200})
+write_treaty([stock("cod", 1004)], [term("Faroes", "cod", at_least="10%")], Norway="", Faroes="")
+check(["--from", "last.json"], NO_DRAFT + """
+Tons      cod
+Norway    903
+Faroes    101
+Limit   1,004
+
+Term 1: Faroes, cod: 101 t (at least 101).
+""")
+
+# The Faroes' ton has to be of cod, since Norway needs the one of herring.
+write_treaty([stock("herring", 2004), stock("cod", 1003)],
+             [term("Faroes", at_least="10%"), term("Norway", "herring", at_least="90%")],
+             Norway="", Faroes="")
+check(["--from", "last.json"], NO_DRAFT + """
+Tons    herring    cod
+Norway    1,804    902
+Faroes      200    101
+Limit     2,004  1,003
+
+Term 1: Faroes, herring + cod: 301 t (at least 301).
+Term 2: Norway, herring: 1,804 t (at least 1,804).
+""")
+
+# One ton can't meet two floors.
+write_treaty([stock("cod", 1004)],
+             [term("Faroes", "cod", at_least="10%"), term("Norway", "cod", at_least="90%")],
+             Norway="", Faroes="")
+check_refusal("last.json", "term 1")
+
+# No term covers mackerel.
+write_agreement(12, cod={"Norway": 450, "Iceland": 350, "Faroes": 100, "Greenland": 100},
+                herring={"Norway": 500, "Iceland": 300, "Faroes": 200, "Greenland": 0},
+                mackerel={"Norway": 30, "Iceland": 30, "Faroes": 30, "Greenland": 0})
+write_treaty([stock("cod", 1002), stock("herring", 1003), stock("mackerel", 100)],
+             [term("Faroes", "cod", at_least="10%"), term("Greenland", "cod", at_least="10%"),
+              term("Iceland", "herring", at_most="30%")],
+             Norway="", Iceland="", Faroes="", Greenland="")
+check(["--from", "last.json"], NO_DRAFT + """
+Tons         cod  herring  mackerel
+Norway       450      502        34
+Iceland      350      300        33
+Faroes       101      201        33
+Greenland    101        0         0
+Limit      1,002    1,003       100
+
+Term 1: Faroes, cod: 101 t (at least 101).
+Term 2: Greenland, cod: 101 t (at least 101).
+Term 3: Iceland, herring: 300 t (at most 300).
+""")
+
+# A share that comes to exactly 101 t can't be rounded up.
+write_agreement(12, cod={"Norway": 451, "Iceland": 449, "Faroes": 100})
+write_treaty([stock("cod", 1010)], [term("Faroes", "cod", at_least=102)],
+             Norway="", Iceland="", Faroes="")
+check_refusal("last.json", "term 1")
+
+
 def in_proportion(limit, earlier):
     """NOTES.md's rule, in exact arithmetic. `earlier` is in the treaty's order."""
     total = sum(earlier.values())
@@ -174,3 +238,12 @@ result, out = mediate("--from", "last.json", "--max-drafts", "20", "--timeout", 
 assert result.returncode == 0, result.stderr
 assert saved_shares(out) == {entry["name"]: in_proportion(entry["limit"], earlier[entry["name"]])
                              for entry in stocks}
+
+# So it is when a floor needs the last delegation's share of every stock to be rounded up.
+rounded_up = {entry["name"]: -(-entry["limit"] * earlier[entry["name"]][names[-1]]
+                               // sum(earlier[entry["name"]].values())) for entry in stocks}
+write_treaty(stocks, [term(names[-1], at_least=sum(rounded_up.values()))],
+             **dict.fromkeys(names, ""))
+result, out = mediate("--from", "last.json", "--max-drafts", "1", "--timeout", "30s")
+assert result.returncode == 0, result.stderr
+assert {name: shares[names[-1]] for name, shares in saved_shares(out).items()} == rounded_up

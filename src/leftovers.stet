@@ -1,0 +1,158 @@
+// Places the tons that are left over from rounding a carried-over table, so that it keeps the
+// terms.
+//
+// A *move* takes a ton from a share that was rounded up, and adds it to one of the same stock that
+// was rounded down. A broken term is mended a ton at a time, by a *chain* of moves. The first one
+// helps that term, and each of the others makes up for harm that the chain has done so far.
+import ./quotas { Quotas, Rounded, Tons, Transfer, has_same_limits, is_rounding_of }
+import ./terms { Term }
+
+// There can be too many chains to try them all, so this many are tried for each ton.
+const max_chains = 100_000
+
+type Chain = List<Transfer>
+
+// What a chain adds to each sum that it changes, in the order of the terms' positions.
+type Changes = List<(Size, Int)>
+
+// Returns `usual` with its leftover tons placed so that it keeps every term, or none if no way is
+// found. `earlier` has the earlier shares of each stock that's carried over.
+pub fn place(usual: Quotas, earlier: [List<Tons>?], terms: [Term]) -> Quotas? {
+  // Each share stays in proportion, and no other stock changes.
+  claim if result is some(table) { is_rerounding(table, usual, earlier) }
+
+  var table = copy usual, planner = Planner.new(usual, earlier, terms)
+  for position in 0..terms.size {
+    invariant is_rerounding(table, usual, earlier)
+
+    while planner.shortfall(position, 0) != 0 {
+      invariant is_rerounding(table, usual, earlier)
+
+      for move in try planner.chain_for(position) {
+        invariant is_rerounding(table, usual, earlier)
+
+        shares = earlier[move.stock] else panic("only a carried-over stock has leftovers")
+        table.stocks[move.stock].move_leftover(move.from, move.to, shares)
+        planner.record(move)
+      }
+    }
+  }
+
+  table
+}
+
+spec fn is_rerounding(table: Quotas, usual: Quotas, earlier: [List<Tons>?]) -> Bool {
+  has_same_limits(table, usual) and every stock, division in usual.stocks {
+    if earlier.get(stock) is some(some(shares)) {
+      if is_rounding_of(division, shares) { is_rounding_of(table.stocks[stock], shares) }
+    } else {
+      table.stocks[stock] == division
+    }
+  }
+}
+
+type Planner {
+  terms: [Term],
+  sums: List<i128>,
+  // For each stock, the positions of the terms that cover it.
+  by_stock: List<List<Size>>,
+  // How each share is rounded, by stock and seat. It's empty for a stock that isn't carried over.
+  rounded: List<List<Rounded>>,
+}
+
+fn Planner.new(table: Quotas, earlier: [List<Tons>?], terms: [Term]) -> Planner {
+  var by_stock = List.filled(table.stocks.size, List<Size>())
+  for position, term in terms {
+    for stock in term.stocks { by_stock[stock].push(position) }
+  }
+
+  rounded = List.filled_by(table.stocks.size, stock => {
+    earlier[stock].map(shares => table.stocks[stock].rounded_from(shares)) else []
+  })
+
+  Planner { terms, sums: terms.map(term => term.sum_in(table)), by_stock, rounded }
+}
+
+fn Planner.record(edit self, move: Transfer) {
+  @rounded[move.stock][move.from] = :down
+  @rounded[move.stock][move.to] = :up
+  for (position, change) in @changes_by([move]) { @sums[position] += change }
+}
+
+fn Planner.changes_by(self, chain: [Transfer]) -> Changes {
+  var changes = Map<Size, Int>()
+  for move in chain {
+    for position in @by_stock[move.stock] {
+      effect = @terms[position].effect_of(move)
+      if effect != 0 { changes.get_or_insert(position, 0) += effect }
+    }
+  }
+
+  changes
+    .filter_map((position, change) => if change == 0 { none } else { (position, change) })
+    .sorted()
+}
+
+// How far a term's sum would be below its floor after this change. It's negative above the ceiling.
+fn Planner.shortfall(self, position: Size, change: Int) -> i128 {
+  (term, sum) = (@terms[position], @sums[position] + change)
+  if term.at_least is some(floor) and sum < floor { return floor - sum }
+  if term.at_most is some(ceiling) and sum > ceiling { return ceiling - sum }
+  0
+}
+
+// Returns a chain that brings the broken term nearer to its bound, and leaves no term worse off. If
+// some table keeps every term, then there is such a chain.
+fn Planner.chain_for(self, broken: Size) -> Chain? {
+  // Short chains come first. One that has the same changes as an earlier one is a last resort.
+  var novel = Deque<Chain>(), repeats = Deque<Chain>(), seen = Set<Changes>(), tried = 0
+  novel.push_back([])
+  while (novel.pop_front() else repeats.pop_front()) is some(chain) {
+    (position, effect) = @need(broken, @changes_by(chain)) else panic("the chain is unfinished")
+    for stock in @terms[position].stocks {
+      for move in @moves_after(chain, stock) {
+        if @terms[position].effect_of(move) != effect { continue }
+        longer = chain + [move]
+        changes = @changes_by(longer)
+        if @need(broken, changes) is none { return longer }
+
+        tried += 1
+        if tried == max_chains { return none }
+        if seen.add(changes) { novel.push_back(longer) } else { repeats.push_back(longer) }
+      }
+    }
+  }
+
+  none
+}
+
+// Returns the term that a chain's next move has to help, and the effect that it has to have on its
+// sum, or none if the chain is finished.
+fn Planner.need(self, broken: Size, changes: Changes) -> (Size, Int)? {
+  for (position, change) in changes {
+    (before, after) = (@shortfall(position, 0), @shortfall(position, change))
+    if after > max(before, 0) { return (position, 1) }
+    if after < min(before, 0) { return (position, -1) }
+  }
+
+  if changes.any(((position, _)) => position == broken) { return none }
+  (broken, if @shortfall(broken, 0) > 0 { 1 } else { -1 })
+}
+
+// The moves of this stock between shares that the chain hasn't changed.
+fn Planner.moves_after(self, chain: Chain, stock: Size) -> List<Transfer> {
+  var givers = List<Size>(), takers = List<Size>()
+  for seat, rounded in @rounded[stock] {
+    if chain.any(move => move.stock == stock and (move.from == seat or move.to == seat)) {
+      continue
+    }
+
+    match rounded {
+      :up => givers.push(seat)
+      :down => takers.push(seat)
+      :exact => {}
+    }
+  }
+
+  givers.flat_map(from => takers.map(to => Transfer { stock, from, to, tons: 1 }))
+}
