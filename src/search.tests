@@ -383,3 +383,29 @@ test "whatever the terms, no good swap between two delegations is left" (
     }
   }
 }
+
+// What a ton of a stock is worth up to the most that a fleet can catch, and the fee on each beyond.
+data Want { value: Int, most: Int, fee: Int = 2 }
+
+fn worth_after_fees(table: Quotas, seat: Seat, wants: [Want]) -> F64 {
+  var total = 0
+  for stock, want in wants {
+    tons = table.share(stock, seat)
+    total += want.value * min(tons, want.most) - want.fee * max(tons - want.most, 0)
+  }
+
+  F64(total)
+}
+
+test "a large deal that's first found in small lots doesn't crawl" {
+  wants: List<List<Want>> = [
+    [Want { value: 16, most: 70_000 }, Want { value: 2, most: 100 }],
+    [Want { value: 5, most: 150_000 }, Want { value: 16, most: 200_000 }],
+  ]
+
+  outcome = negotiate(even_table([160_000, 230_000], 2), u64(each(1..=10)), (table, seat) => {
+    worth_after_fees(table, seat, wants[seat])
+  })
+
+  expect outcome.drafts <= 2000 and outcome.table.share(0, 0) <= 70_000
+}
