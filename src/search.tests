@@ -1,3 +1,4 @@
+import random
 import ./ballot { Answer, Reply }
 import ./quotas { Division }
 import ./samples { Sketch, terms_around }
@@ -408,4 +409,29 @@ test "a large deal that's first found in small lots doesn't crawl" {
   })
 
   expect outcome.drafts <= 2000 and outcome.table.share(0, 0) <= 70_000
+}
+
+test "among fleets that pay fees, the talks end well within the limit on drafts" {
+  set_time_limit(120s)
+  seed = u64(each(0..300))
+  var rng = random.new(seed)
+  seats = Size(2 + rng.below(2))
+  limits = List.filled_by(2 + rng.below(2), _ => Tons(10_000 * (1 + rng.below(30))))
+  wants = List.filled_by(seats, _ => limits.map(limit => Want {
+    value: 1 + rng.below(20),
+    most: if rng.below(5) == 0 { 100 } else { rng.below(limit) },
+    fee: 1 + rng.below(4),
+  }))
+
+  // Half of the treaties have a floor that leaves room for large lots.
+  opening = even_table(limits, seats)
+  floor = Term { seats: [0], stocks: [0, 1], at_least: (limits[0] + limits[1]) / 4 }
+  outcome = negotiate_within(
+    if seed % 2 == 0 { [] } else { [floor] },
+    opening,
+    seed,
+    (table, seat) => { worth_after_fees(table, seat, wants[seat]) },
+  )
+
+  expect outcome.drafts < 4000
 }
