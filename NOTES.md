@@ -29,6 +29,7 @@ README.md's "Limits" says where rules 4 to 6 stop.
 - A reply needs its newline. A line of over 4 KiB, counting the newline, is dropped.
 - A reply about a draft that hasn't been proposed yet is ignored, and isn't kept for later.
 - A swap that meets with silence is proposed once more, under a new number.
+- A swap is first doubled once the same traders have adopted eight of the same stocks.
 - The first draft's timeout includes the time that a program takes to start.
 - A program that exits, closes its input or leaves 16 MiB of it unread ends the talks, once the open
   vote has closed. An answer that it gave before then counts. A closed input is noticed only after a

@@ -8,6 +8,7 @@ import random
 import ./ballot { Ballot }
 import ./haggling { Gift, Market, Ring, Trade, has_room }
 import ./leeway { Leeway }
+import ./momentum { Momentum }
 import ./quotas { Quotas, Seat, Tons, Transfer }
 import ./terms { Term }
 
@@ -36,6 +37,8 @@ pub type Search {
   stages: List<Stage> = [],
   routes: List<Route> = [],
   leads: List<Lead> = [],
+  // What has been adopted along the lead in hand.
+  momentum: Momentum = Momentum.new(),
   // Whether the swap in hand is being proposed for the second time.
   is_retrying: Bool = false,
 }
@@ -60,6 +63,7 @@ fn smaller_lot(lot: Tons) -> Tons {
 pub fn Search.next(edit self, table: Quotas) -> List<Transfer>? {
   leeway = Leeway.new(@terms, table)
   loop {
+    if @momentum.offer(table, @terms) is some(swap) { return swap }
     if @leads.last() is some(lead) {
       offer = match lead {
         :ring(ring) => @market.offer(table, leeway, ring)
@@ -67,7 +71,7 @@ pub fn Search.next(edit self, table: Quotas) -> List<Transfer>? {
       }
 
       if offer is some(swap) { return swap }
-      _ = @leads.pop()
+      @drop_lead()
     } else if @routes.pop() is some(route) {
       @leads = @leads_along(table, leeway, route)
       @rng.shuffle(edit @leads)
@@ -88,6 +92,13 @@ pub fn Search.learn(edit self, swap: [Transfer], vote: Ballot) {
   @is_retrying = not vote.is_complete() and not @is_retrying
   if @is_retrying { return }
 
+  if vote.is_carried() { @last_fruitful_pass = @passes }
+
+  // A scaled swap may be refused just for its size, so it teaches the market nothing.
+  was_scaled = @momentum.is_scaling()
+  @momentum.learn(swap, vote.is_carried())
+  if was_scaled { return }
+
   lead = @leads.last() else panic("a swap has been proposed")
   is_price_disputed = match lead {
     :ring(ring) => {
@@ -101,11 +112,12 @@ pub fn Search.learn(edit self, swap: [Transfer], vote: Ballot) {
   }
 
   // A lead is followed for as long as it succeeds, or there's a price to haggle over.
-  if vote.is_carried() {
-    @last_fruitful_pass = @passes
-  } else if not is_price_disputed {
-    _ = @leads.pop()
-  }
+  if not vote.is_carried() and not is_price_disputed { @drop_lead() }
+}
+
+fn Search.drop_lead(edit self) {
+  _ = @leads.pop()
+  @momentum = Momentum.new()
 }
 
 // A delegation's rates change with its shares and with the size of a swap, so each pass forgets

@@ -1,0 +1,54 @@
+// Scales up a swap that keeps being adopted, so that a large deal isn't made in small lots.
+//
+// The swap is multiplied by a whole number, which keeps the very rates that were accepted. That
+// number doubles at each adoption and halves at each refusal, until it's back to 1.
+import ./quotas { Quotas, Tons, Transfer }
+import ./terms { Term }
+
+// Lots shrink fourfold, so a few adoptions in a row are no sign that a larger one would do.
+const adoptions_before_scaling = 8
+
+pub type Momentum {
+  // How many swaps have been adopted without being scaled up, and the last of them.
+  adoptions: Size = 0,
+  swap: List<Transfer> = [],
+  times: i128 = 1,
+}
+
+pub fn Momentum.new() -> Momentum { Momentum {} }
+
+pub fn Momentum.is_scaling(self) -> Bool { @times > 1 }
+
+// Returns the scaled swap to propose next, if there is one. It's scaled less if its givers hold too
+// little, or the terms leave too little room.
+pub fn Momentum.offer(edit self, table: Quotas, terms: [Term]) -> List<Transfer>? {
+  while @is_scaling() {
+    if @scaled_swap() is some(swap)
+        and table.after(swap) is some(proposed)
+        and terms.all(term => term.is_kept_by(proposed)) {
+      return swap
+    }
+
+    @times /= 2
+  }
+
+  none
+}
+
+// Returns none if it would have more tons than any stock can.
+fn Momentum.scaled_swap(self) -> List<Transfer>? {
+  var swap = copy @swap
+  for edit transfer in swap { transfer.tons = try Tons.of(@times * transfer.tons) }
+  swap
+}
+
+// Takes the fate of the swap that was proposed last, whether or not `offer` gave it.
+pub fn Momentum.learn(edit self, swap: [Transfer], is_adopted: Bool) {
+  if @is_scaling() {
+    @times = if is_adopted { @times * 2 } else { @times / 2 }
+  } else if is_adopted {
+    @adoptions += 1
+    @swap = swap
+    if @adoptions >= adoptions_before_scaling { @times = 2 }
+  }
+}
