@@ -435,3 +435,13 @@ test "among fleets that pay fees, the talks end well within the limit on drafts"
 
   expect outcome.drafts < 4000
 }
+
+test "a gift is proposed even if its giver has refused to swap that stock" {
+  opening = Quotas {
+    stocks: [Division.in_proportion(1000, [1, 0]), Division.in_proportion(1000, [0, 1])],
+  }
+
+  prices: List<List<Int>> = [[-1, -5], [10, 10]]
+  outcome = negotiate(opening, u64(each(1..=10)), (table, seat) => worth(table, seat, prices[seat]))
+  expect outcome.table.rows() == [[0, 1000], [0, 1000]] and outcome.drafts < 200
+}
