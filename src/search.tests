@@ -445,3 +445,40 @@ test "a gift is proposed even if its giver has refused to swap that stock" {
   outcome = negotiate(opening, u64(each(1..=10)), (table, seat) => worth(table, seat, prices[seat]))
   expect outcome.table.rows() == [[0, 1000], [0, 1000]] and outcome.drafts < 200
 }
+
+type SignedPrice = Int where -5 <= it <= 5
+
+// A delegation may dislike its own tons, and may grudge the next seat its tons of each stock.
+test "the search never ends while a gift of a ton would be adopted" (
+  limits: [SmallLimit; 2],
+  prices: [[SignedPrice; 2]; 3],
+  grudges: [[Bool; 2]; 3],
+  sketches: Sketches,
+  seed: u64,
+) {
+  opening = even_table(limits.map(limit => Tons(limit)), 3)
+  terms = terms_around(opening, sketches)
+  table = negotiate_within(terms, opening, seed, (draft, seat) => {
+    worth_with_grudges(draft, seat, prices[seat], grudges[seat])
+  }).table
+
+  for stock in 0..2 {
+    for from in 0..3 {
+      for to in 0..3 {
+        proposed = table.after([Transfer { stock, from, to, tons: 1 }]) else continue
+        if not terms.all(term => term.is_kept_by(proposed)) { continue }
+        gains = List.filled_by(3, seat => {
+          worth_with_grudges(proposed, seat, prices[seat], grudges[seat])
+            - worth_with_grudges(table, seat, prices[seat], grudges[seat])
+        })
+
+        expect gains.any(gain => gain < 0.0) or gains.all(gain => gain == 0.0)
+      }
+    }
+  }
+}
+
+fn worth_with_grudges(table: Quotas, seat: Seat, prices: [SignedPrice], grudges: [Bool]) -> F64 {
+  worth(table, seat, prices.map(price => Int(price)))
+    - worth(table, (seat + 1) % 3, grudges.map(has_grudge => 3 * Int(has_grudge)))
+}
