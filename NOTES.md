@@ -20,6 +20,8 @@ None.
 13. Without `--from`, no earlier agreement affects a draft or a record.
 14. A mediator never changes the records of other talks.
 15. A carried-over share is less than a ton from its exact proportion.
+16. With programs that answer consistently, the talks never run out of swaps to try while a gift of
+    a ton that the terms allow would be adopted.
 
 README.md's "Limits" says where rules 4 to 6 stop.
 
