@@ -482,3 +482,26 @@ fn worth_with_grudges(table: Quotas, seat: Seat, prices: [SignedPrice], grudges:
   worth(table, seat, prices.map(price => Int(price)))
     - worth(table, (seat + 1) % 3, grudges.map(has_grudge => 3 * Int(has_grudge)))
 }
+
+test "a deal that passes through a small stock doesn't crawl" {
+  // Seat 0 would take stock 1 to be rid of stock 2. No swap of those two is found, since each seat
+  // minds what it gets, but both can be traded for a few tons of stock 0 and back.
+  wants: List<List<Want>> = [
+    [
+      Want { value: 5, most: 28, fee: 6 },
+      Want { value: 3, most: 100, fee: 1 },
+      Want { value: 16, most: 291_648, fee: 8 },
+    ],
+    [
+      Want { value: 6, most: 4, fee: 10 },
+      Want { value: 3, most: 21_435, fee: 3 },
+      Want { value: 5, most: 242_327, fee: 8 },
+    ],
+  ]
+
+  outcome = negotiate(even_table([60, 80_000, 800_000], 2), u64(each(1..=10)), (table, seat) => {
+    worth_after_fees(table, seat, wants[seat])
+  })
+
+  expect outcome.drafts <= 2000 and outcome.table.share(1, 1) <= 21_435
+}
