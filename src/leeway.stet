@@ -1,8 +1,8 @@
 // How far the terms let a swap go, from the table in force.
 //
-// A swap goes once around at most three seats, so at most one of its transfers adds to a term's
-// sum, and at most one takes from it. A term therefore either caps one transfer, or caps how much
-// larger it is than another.
+// A market's swap goes once around at most three seats, so at most one of its transfers adds to a
+// term's sum, and at most one takes from it. A term therefore either caps one transfer, or caps how
+// much larger it is than another.
 import ./quotas { Quotas, Seat, Tons, Transfer }
 import ./terms { Term }
 

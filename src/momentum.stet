@@ -9,13 +9,39 @@ import ./terms { Term }
 const adoptions_before_scaling = 8
 
 pub type Momentum {
-  // How many swaps have been adopted without being scaled up, and the last of them.
+  // How many swaps have been adopted without being scaled up.
   adoptions: Size = 0,
   swap: List<Transfer> = [],
   times: i128 = 1,
 }
 
 pub fn Momentum.new() -> Momentum { Momentum {} }
+
+// Begins by doubling all that has changed between two tables. That speeds up a deal whose swaps
+// take turns, where each makes room for the next and none can be scaled up by itself.
+pub fn Momentum.between(earlier: Quotas, later: Quotas) -> Momentum {
+  swap = transfers_between(earlier, later)
+  Momentum { swap, times: if swap.is_empty() { 1 } else { 2 } }
+}
+
+fn transfers_between(earlier: Quotas, later: Quotas) -> List<Transfer> {
+  var swap = List<Transfer>()
+  for stock, division in later.stocks {
+    var gains = List.filled_by(division.shares.size, seat => {
+      division.shares[seat] - earlier.share(stock, seat)
+    })
+
+    while gains.find_where(gain => gain < 0) is some(from) {
+      to = gains.find_where(gain => gain > 0) else panic("both tables have the same limits")
+      tons = min(-gains[from], gains[to])
+      swap.push(Transfer { stock, from, to, tons })
+      gains[from] += tons
+      gains[to] -= tons
+    }
+  }
+
+  swap
+}
 
 pub fn Momentum.is_scaling(self) -> Bool { @times > 1 }
 

@@ -2,8 +2,8 @@
 //
 // The search works in passes. A pass tries swaps between two delegations, then among three, and
 // then gifts, each in a shuffled order and up to one size of lot. The lots shrink from pass to
-// pass, down to a single ton, and then start again from the whole stock. The search is over when it
-// has been through every size with nothing adopted.
+// pass, down to a single ton, and then a new round starts from the whole stock. The search is over
+// when it has been through every size with nothing adopted.
 import random
 import ./ballot { Ballot }
 import ./haggling { Gift, Market, Ring, Trade, has_room }
@@ -28,6 +28,8 @@ pub type Search {
   rng: random.Rng,
   // The lots for each pass, from the largest to the smallest.
   lot_sizes: List<List<Tons>>,
+  // The table that this round began with.
+  round_opening: Quotas,
   passes: Size = 0,
   // The last pass in which a draft was adopted, or 0.
   last_fruitful_pass: Size = 0,
@@ -37,7 +39,7 @@ pub type Search {
   stages: List<Stage> = [],
   routes: List<Route> = [],
   leads: List<Lead> = [],
-  // What has been adopted along the lead in hand.
+  // What has been adopted along the lead in hand, or else in the last round.
   momentum: Momentum = Momentum.new(),
   // Whether the swap in hand is being proposed for the second time.
   is_retrying: Bool = false,
@@ -51,7 +53,7 @@ pub fn Search.new(opening: Quotas, seats: Size, terms: [Term], seed: u64) -> Sea
     lot_sizes.push(lots)
   }
 
-  Search { seats, terms: copy terms, rng: random.new(seed), lot_sizes }
+  Search { seats, terms: copy terms, rng: random.new(seed), lot_sizes, round_opening: opening }
 }
 
 fn smaller_lot(lot: Tons) -> Tons {
@@ -79,7 +81,7 @@ pub fn Search.next(edit self, table: Quotas) -> List<Transfer>? {
       @routes = routes_of(stage, table.stocks.size)
       @rng.shuffle(edit @routes)
     } else if @passes - @last_fruitful_pass < @lot_sizes.size {
-      @begin_pass(table.stocks.size)
+      @begin_pass(table)
     } else {
       return none
     }
@@ -122,13 +124,19 @@ fn Search.drop_lead(edit self) {
 
 // A delegation's rates change with its shares and with the size of a swap, so each pass forgets
 // them.
-fn Search.begin_pass(edit self, stocks: Size) {
-  @market = Market.new(@lot_sizes[@passes % @lot_sizes.size])
+fn Search.begin_pass(edit self, table: Quotas) {
+  size = @passes % @lot_sizes.size
+  if size == 0 {
+    @momentum = Momentum.between(@round_opening, table)
+    @round_opening = table
+  }
+
+  @market = Market.new(@lot_sizes[size])
   @passes += 1
 
   var triangles = List<Stage>()
   if @seats >= 3 {
-    triangles = List.filled_by(stocks, first => :triangles(first))
+    triangles = List.filled_by(table.stocks.size, first => :triangles(first))
   }
 
   @rng.shuffle(edit triangles)
