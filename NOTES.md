@@ -22,6 +22,7 @@ None.
 15. A carried-over share is less than a ton from its exact proportion.
 16. With programs that answer consistently, the talks never run out of swaps to try while a gift of
     a ton that the terms allow would be adopted.
+17. Ctrl-C, SIGTERM and SIGHUP never lose an adopted draft.
 
 README.md's "Limits" says where rules 4 to 6 stop.
 
@@ -44,6 +45,8 @@ README.md's "Limits" says where rules 4 to 6 stop.
   every process that it started. One whose input pipe is still full gets only the first second.
 - A note's size is that of its wording in the transcript, without the indent and the newline. The
   note on how the program ended counts too. Once notes are cut, one of over 4 KiB is never kept.
+- A signal that comes before the programs begin to start ends the mediator at once, with no records.
+  After that, they're all started first.
 - A repeated Ctrl-C doesn't lose the records. Only the operator's user can read the transcripts.
 - A folder that has the records of earlier talks, that another mediator is using or that can't be
   written to is refused. So is one whose transcripts/ is a link that leads out of it.

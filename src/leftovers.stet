@@ -32,6 +32,8 @@ pub fn place(usual: Quotas, earlier: [List<Tons>?], terms: [Term]) -> Quotas? {
         invariant is_rerounding(table, usual, earlier)
 
         shares = earlier[move.stock] else panic("only a carried-over stock has leftovers")
+
+        // allow(slow-guard): it only goes over the seats, once for each ton that's moved.
         table.stocks[move.stock].move_leftover(move.from, move.to, shares)
         planner.record(move)
       }

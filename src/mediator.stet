@@ -117,12 +117,18 @@ pub fn mediate(treaty: Treaty, folder: Path, procedure: Procedure) -> Outcome {
   seats = treaty.delegations.size
   var first_pages = Transcripts.new(treaty.delegations.map(delegation => Text(delegation.name)))
   first_pages.announce(report.opening(treaty))
+
+  // A signal that cut this short would leave no records.
+  started = tasks.uncanceled(forever, () => {
+    Programs.start(treaty.delegations, folder, procedure.is_sandboxed)
+  })
+
   var mediator = Mediator {
     treaty,
     procedure,
     talks: Talks.new(treaty.opening, seats, treaty.terms),
     transcripts: first_pages,
-    programs: Programs.start(treaty.delegations, folder, procedure.is_sandboxed),
+    programs: started,
     silences: List.filled(seats, 0),
   }
 
@@ -187,7 +193,8 @@ fn Mediator.negotiate(edit self) -> Ending {
     // Every draft needs every seat's consent, so one absence ends the talks.
     if @absences.entry_list().first() is some(first) { return :broken_off(first.key, first.value) }
 
-    swap = swaps.next(@talks.agreement()) else return :settled
+    found = swaps.next(@talks.agreement()) catch search.Interrupted(_) { return :interrupted }
+    swap = found else return :settled
     if @talks.drafts >= @procedure.max_drafts { return :out_of_drafts }
     vote = @put_to_vote(swap)
     @count_silences(vote)

@@ -5,6 +5,7 @@
 // pass, down to a single ton, and then a new round starts from the whole stock. The search is over
 // when it has been through every size with nothing adopted.
 import random
+import tasks
 import ./ballot { Ballot }
 import ./haggling { Gift, Market, Ring, Trade, has_room }
 import ./leeway { Leeway }
@@ -60,11 +61,20 @@ fn smaller_lot(lot: Tons) -> Tons {
   lot.ceil_div(if lot > 16 { 4 } else { 2 })
 }
 
+// The task was canceled before the next swap was found. The search can't go on after that.
+pub data Interrupted {}
+
+// Finding a swap can take minutes, and a signal gets through only when the task yields.
+fn heed_signals() {
+  if not tasks.yield_now() { fail Interrupted {} }
+}
+
 // Returns the swap to propose next, or none if there's nothing left to try. The table has to keep
 // the terms, and still does once the swap is made.
 pub fn Search.next(edit self, table: Quotas) -> List<Transfer>? {
   leeway = Leeway.new(@terms, table)
   loop {
+    heed_signals()
     if @momentum.offer(table, @terms) is some(swap) { return swap }
     if @leads.last() is some(lead) {
       offer = match lead {
@@ -148,9 +158,11 @@ fn routes_of(stage: Stage, stocks: Size) -> List<Route> {
   var routes = List<Route>()
   match stage {
     :pairs => for first in 0..stocks {
+      heed_signals()
       for second in first + 1..stocks { routes.push([first, second]) }
     }
     :triangles(first) => for second in first + 1..stocks {
+      heed_signals()
       for third in first + 1..stocks {
         if third != second { routes.push([first, second, third]) }
       }
@@ -191,7 +203,9 @@ fn Search.open_rings(self, table: Quotas, leeway: Leeway, route: Route) -> List<
     }
 
     var longer = List<(Ring, F64)>()
-    for (ring, product) in partial {
+    for done, (ring, product) in partial {
+      // Most routes have only a few partial rings, and yielding at each would slow them by half.
+      if done % 64 == 63 { heed_signals() }
       for (trade, rate) in place {
         if has_room(product * rate * best_rest)
             and not ring.any(other => other.seat == trade.seat)
