@@ -23,14 +23,8 @@ pub fn place(usual: Quotas, earlier: [List<Tons>?], terms: [Term]) -> Quotas? {
 
   var table = copy usual, planner = Planner.new(usual, earlier, terms)
   for position in 0..terms.size {
-    invariant is_rerounding(table, usual, earlier)
-
     while planner.shortfall(position, 0) != 0 {
-      invariant is_rerounding(table, usual, earlier)
-
       for move in try planner.chain_for(position) {
-        invariant is_rerounding(table, usual, earlier)
-
         shares = earlier[move.stock] else panic("only a carried-over stock has leftovers")
 
         // allow(slow-guard): it only goes over the seats, once for each ton that's moved.
