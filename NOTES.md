@@ -65,9 +65,9 @@ README.md's "Limits" says where rules 4 to 6 stop.
   repeated key, is reported for the whole file and not under a term's number.
 - A stock of 0 t may be closed to everybody. If one with tons is, and it has an `opening`, that's
   reported as a broken opening.
-- When carried-over shares have equal fractions, a ton that's left over goes to the delegation that's
-  first in the treaty, unless a term needs it elsewhere. The order in the earlier agreement never
-  matters.
+- When carried-over shares have equal fractions, a ton that's left over goes to the delegation
+  that's first in the treaty, unless a term needs it elsewhere. The order in the earlier agreement
+  never matters.
 - Terms place the leftover tons only of carried-over stocks, and never of an even opening.
 - If no placing keeps every term, the error gives the terms that the usual rounding breaks.
 - A carried-over stock's own `opening` needn't add up or name delegations, but still has to be
