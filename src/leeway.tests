@@ -1,5 +1,4 @@
-import ./quotas { Division }
-import ./samples { Sketch, terms_around }
+import ./samples { Sketch, even_table, terms_around }
 
 type FewTons = Int where 0 <= it <= 5
 type RingSize = Int where 1 <= it <= 3
@@ -26,7 +25,7 @@ test "a trimmed swap keeps the terms, and no smaller cut would" (
   wanted: [FewTons; 3],
   size: RingSize,
 ) {
-  table = Quotas { stocks: List.filled(3, Division.even(15, 3)) }
+  table = even_table([15, 15, 15], 3)
   terms = terms_around(table, sketches)
   tons = wanted[..size].map(each => Int(each))
   trimmed = trim(swap_of(tons), Leeway.new(terms, table).caps_on(swap_of(tons)))
@@ -42,7 +41,7 @@ test "a trimmed swap keeps the terms, and no smaller cut would" (
 }
 
 test "a cut is passed on around a ring, whatever the order of the terms" {
-  table = Quotas { stocks: List.filled(3, Division.even(300, 3)) }
+  table = even_table([300, 300, 300], 3)
   var terms: List<Term> = [
     Term { seats: [2], stocks: [0, 1, 2], at_least: 300 },
     Term { seats: [1], stocks: [0, 1, 2], at_least: 299 },
@@ -55,7 +54,7 @@ test "a cut is passed on around a ring, whatever the order of the terms" {
 }
 
 test "a transfer is barred only if no swap could have it" (sketches: [Sketch; 3], size: RingSize) {
-  table = Quotas { stocks: List.filled(3, Division.even(15, 3)) }
+  table = even_table([15, 15, 15], 3)
   terms = terms_around(table, sketches)
   stocks = List.filled_by(size, stock => Size(stock))
   for tons in all_up_to(List.filled(size, 2)) {

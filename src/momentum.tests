@@ -1,9 +1,9 @@
-import ./quotas { Division }
+import ./samples { table_of }
 
 // Seat 0 holds a whole stock. It gives seat 1 a ton at a time, and the two accept any gift until
 // seat 1 has `wanted`. Returns what seat 1 ends with, and the number of drafts.
 fn give_away(limit: Tons, wanted: Tons, terms: [Term]) -> (Tons, Int) {
-  var table = Quotas { stocks: [Division.in_proportion(limit, [1, 0])] }
+  var table = table_of([[limit, 0]])
   var momentum = Momentum.new(), drafts = 0
   loop {
     swap = momentum.offer(table, terms) else [Transfer { stock: 0, from: 0, to: 1, tons: 1 }]
@@ -51,5 +51,5 @@ type FewTons = Int where 0 <= it <= 9
 // Each of four seats has these tons on top of 100, and the fifth has the rest.
 fn table_near_even(extra: [FewTons]) -> Quotas {
   shares = extra.map(tons => Tons(100 + tons))
-  Quotas { stocks: [Division.in_proportion(1000, shares + [Tons(1000 - shares.sum())])] }
+  table_of([shares + [Tons(1000 - shares.sum())]])
 }

@@ -1,6 +1,6 @@
-fn cod_and_herring() -> Quotas {
-  Quotas { stocks: [Division.even(100, 2), Division.even(7, 2)] }
-}
+import ./samples { table_of }
+
+fn cod_and_herring() -> Quotas { table_of([[50, 50], [4, 3]]) }
 
 expect Division.even(11, 3).shares == [4, 4, 3]
 expect Division.even(0, 2).shares == [0, 0]

@@ -1,6 +1,26 @@
-// Generated terms that a given table keeps, often with little or nothing to spare.
-import ./quotas { Quotas }
+// Tables and terms for the other tests.
+import ./quotas { Division, Quotas, Tons }
 import ./terms { Term }
+
+pub fn even_table(limits: [Tons], seats: Size) -> Quotas {
+  Quotas { stocks: limits.map(limit => Division.even(limit, seats)) }
+}
+
+// Takes each stock's shares, which add up to its limit.
+pub fn table_of(stocks: [List<Tons>]) -> Quotas {
+  Quotas {
+    stocks: stocks.map(
+      shares => Division.of_shares(shares.sum(), shares) else panic("they add up")
+    ),
+  }
+}
+
+// There is a seat for each stock, which holds all of it.
+pub fn one_stock_each(limits: [Tons]) -> Quotas {
+  table_of(List.filled_by(limits.size, stock => {
+    List.filled_by(limits.size, seat => if seat == stock { limits[stock] } else { Tons(0) })
+  }))
+}
 
 // How far a bound is from the table's sum.
 pub table Gap | tons: Int? {
@@ -14,6 +34,7 @@ pub table Gap | tons: Int? {
 // `seats` and `stocks` have a bit for each that's in the term.
 pub data Sketch { seats: u8, stocks: u8, below: Gap, above: Gap }
 
+// Returns terms that the table keeps, often with little or nothing to spare.
 pub fn terms_around(table: Quotas, sketches: [Sketch]) -> List<Term> {
   sketches.map(sketch => {
     term = Term {

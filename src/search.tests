@@ -1,7 +1,6 @@
 import random
 import ./ballot { Answer, Reply }
-import ./quotas { Division }
-import ./samples { Sketch, terms_around }
+import ./samples { Sketch, even_table, one_stock_each, terms_around }
 import ./talks { Talks }
 
 data Outcome { table: Quotas, drafts: Int }
@@ -31,10 +30,6 @@ fn negotiate_within(
   }
 
   Outcome { table: state.agreement(), drafts: state.drafts }
-}
-
-fn even_table(limits: [Tons], seats: Size) -> Quotas {
-  Quotas { stocks: limits.map(limit => Division.even(limit, seats)) }
 }
 
 fn Quotas.rows(self) -> List<List<Tons>> { @stocks.map(division => division.shares) }
@@ -87,13 +82,7 @@ test "a delegation that is only watching can block a swap, and the search moves 
 
 test "three delegations trade in a ring when no two of them can" (seed: u64) {
   // Each holds one stock, wants the next seat's, and has no use for the third.
-  opening = Quotas {
-    stocks: List.filled_by(3, stock => {
-      Division.of_shares(60, List.filled_by(3, seat => if seat == stock { 60 } else { 0 }))
-        else panic("one seat holds it all")
-    }),
-  }
-
+  opening = one_stock_each([60, 60, 60])
   prices: List<List<Int>> = [[2, 3, 0], [0, 2, 3], [3, 0, 2]]
   outcome = negotiate(opening, seed, (table, seat) => worth(table, seat, prices[seat]))
   expect outcome.table.rows() == [[0, 0, 60], [60, 0, 0], [0, 60, 0]]
@@ -297,16 +286,6 @@ test "a sum on or near its bound goes ton for ton, if no other rate will do" (se
   expect outcome.table.share(0, 0) == 0 and outcome.drafts < 300
 }
 
-// Each of three seats holds all of one stock.
-fn one_stock_each(limits: [Tons]) -> Quotas {
-  Quotas {
-    stocks: List.filled_by(3, stock => {
-      shares: List<Tons> = List.filled_by(3, seat => if seat == stock { limits[stock] } else { 0 })
-      Division.of_shares(limits[stock], shares) else panic("one seat holds it all")
-    }),
-  }
-}
-
 test "a ring goes ton for ton if every total is pinned" (seed: u64) {
   limits: List<Tons> = [60, 900, 4000]
   prices: List<List<Int>> = [[2, 3, 0], [0, 2, 3], [3, 0, 2]]
@@ -437,10 +416,7 @@ test "among fleets that pay fees, the talks end well within the limit on drafts"
 }
 
 test "a gift is proposed even if its giver has refused to swap that stock" {
-  opening = Quotas {
-    stocks: [Division.in_proportion(1000, [1, 0]), Division.in_proportion(1000, [0, 1])],
-  }
-
+  opening = one_stock_each([1000, 1000])
   prices: List<List<Int>> = [[-1, -5], [10, 10]]
   outcome = negotiate(opening, u64(each(1..=10)), (table, seat) => worth(table, seat, prices[seat]))
   expect outcome.table.rows() == [[0, 1000], [0, 1000]] and outcome.drafts < 200

@@ -1,11 +1,9 @@
 import sim
 import tasks
 import ./ballot { Answer }
-import ./quotas { Division }
+import ./samples { even_table }
 
-fn two_seats(terms: [Term] = []) -> Talks {
-  Talks.new(Quotas { stocks: [Division.even(100, 2)] }, 2, terms)
-}
+fn two_seats(terms: [Term] = []) -> Talks { Talks.new(even_table([100], 2), 2, terms) }
 
 const one_ton = [Transfer { stock: 0, from: 0, to: 1, tons: 1 }]
 

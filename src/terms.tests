@@ -1,9 +1,6 @@
-import ./quotas { Division }
+import ./samples { even_table, table_of }
 
-// The shares are [4, 3, 3] and [34, 33, 33].
-fn cod_and_ling() -> Quotas {
-  Quotas { stocks: [Division.even(10, 3), Division.even(100, 3)] }
-}
+fn cod_and_ling() -> Quotas { table_of([[4, 3, 3], [34, 33, 33]]) }
 
 test "a term adds up what its delegations hold of its stocks" {
   expect Term { seats: [0], stocks: [1] }.sum_in(cod_and_ling()) == 34
@@ -19,6 +16,6 @@ test "both bounds are inclusive" {
 }
 
 test "a sum may be more than any one stock can be" {
-  table = Quotas { stocks: List.filled(3, Division.even(Int.max_value(), 1)) }
+  table = even_table(List.filled(3, Int.max_value()), 1)
   expect Term { seats: [0], stocks: [0, 1, 2] }.sum_in(table) == i128(Int.max_value()) * 3
 }
