@@ -102,59 +102,23 @@ pub fn parse(source: [u8], earlier: EarlierAgreement? = none) -> Treaty {
   }
 
   file = json.decode_strict<TreatyFile>(source) catch e { fail InvalidTreaty { reason: "{e}" } }
-  if file.stocks.is_empty() { fail InvalidTreaty { reason: "there has to be a stock" } }
-  if file.delegations.size < 2 {
+  stock_names = file.stocks.map(stock => Text(stock.name))
+  names = file.delegations.map(delegation => Text(delegation.name))
+  check_names(stock_names, names)
+
+  terms = parse_terms(file.terms, names, file.stocks)
+  opening = opening_table(file.stocks, names, terms, earlier)
+  Treaty { stock_names, delegations: file.delegations, opening, terms }
+}
+
+fn check_names(stocks: [Text], delegations: [Text]) {
+  if stocks.is_empty() { fail InvalidTreaty { reason: "there has to be a stock" } }
+  if delegations.size < 2 {
     fail InvalidTreaty { reason: "there have to be at least two delegations" }
   }
 
-  stock_names = file.stocks.map(stock => Text(stock.name))
-  names = file.delegations.map(delegation => Text(delegation.name))
-  check_distinct(stock_names, "stocks")
-  check_distinct(names, "delegations")
-
-  var terms = List<Term>()
-  for at, entry in file.terms {
-    term = parse_term(entry, names, file.stocks) catch e {
-      fail InvalidTreaty { reason: "term {at + 1}: {e.reason}" }
-    }
-
-    terms.push(term)
-  }
-
-  var stocks = List<Division>(), carried = List<List<Tons>?>(), origin = ""
-  for at, stock in file.stocks {
-    invariant stocks.size == at and every done, division in stocks {
-      division.limit == file.stocks[done].limit and division.shares.size == names.size
-    }
-
-    invariant carried.size == at and every done, division in stocks {
-      if earlier is some(agreement)
-          and agreement.shares.get(stock_names[done]) is some(saved)
-          and saved.values().sum() > 0 {
-        carried[done] is some(shares)
-          and lists_by_seat(shares, saved, names)
-          and is_rounding_of(division, shares)
-      }
-    }
-
-    if earlier is some(agreement) and agreement.carried_over(stock.name) is some(saved) {
-      shares = earlier_shares(stock, saved, agreement.file, names)
-      stocks.push(Division.in_proportion(stock.limit, shares))
-      carried.push(shares)
-      origin = "; it has shares carried over from {agreement.file}"
-    } else {
-      stocks.push(opening_division(stock, at, names, terms))
-      carried.push(none)
-    }
-  }
-
-  usual = Quotas { stocks }
-  opening = leftovers.place(usual, carried, terms) else usual
-  check_opening(opening, terms, names, stock_names) catch e {
-    fail InvalidTreaty { reason: e.reason + origin }
-  }
-
-  Treaty { stock_names, delegations: file.delegations, opening, terms }
+  check_distinct(stocks, "stocks")
+  check_distinct(delegations, "delegations")
 }
 
 // Names that differ only in case would be confused by readers, and by some disks.
@@ -221,6 +185,38 @@ fn earlier_shares(
   held
 }
 
+fn opening_table(
+  entries: [StockEntry],
+  delegations: [Text],
+  terms: [Term],
+  earlier: EarlierAgreement?,
+) -> Quotas {
+  var stocks = List<Division>(), carried = List<List<Tons>?>()
+  for at, stock in entries {
+    if earlier is some(agreement) and agreement.carried_over(stock.name) is some(saved) {
+      shares = earlier_shares(stock, saved, agreement.file, delegations)
+      stocks.push(Division.in_proportion(stock.limit, shares))
+      carried.push(shares)
+    } else {
+      stocks.push(opening_division(stock, at, delegations, terms))
+      carried.push(none)
+    }
+  }
+
+  // If no placing keeps every term, the refusal names those that the usual rounding breaks.
+  usual = Quotas { stocks }
+  table = leftovers.place(usual, carried, terms) else usual
+  check_opening(table, terms, delegations, entries.map(stock => Text(stock.name))) catch e {
+    if earlier is some(agreement) and carried.any(shares => shares is not none) {
+      fail InvalidTreaty { reason: "{e.reason}; it has shares carried over from {agreement.file}" }
+    }
+
+    fail e
+  }
+
+  table
+}
+
 // `position` is the stock's own, in the treaty's list.
 fn opening_division(
   stock: StockEntry,
@@ -260,6 +256,19 @@ fn even_division(stock: StockEntry, position: Size, seats: Size, terms: [Term]) 
   }
 
   fail InvalidTreaty { reason: "{stock.name} is closed to everybody, by {closing.join(" and ")}" }
+}
+
+fn parse_terms(sources: [json.RawJson], delegations: [Text], stocks: [StockEntry]) -> List<Term> {
+  var terms = List<Term>()
+  for at, source in sources {
+    term = parse_term(source, delegations, stocks) catch e {
+      fail InvalidTreaty { reason: "term {at + 1}: {e.reason}" }
+    }
+
+    terms.push(term)
+  }
+
+  terms
 }
 
 fn parse_term(source: json.RawJson, delegations: [Text], stocks: [StockEntry]) -> Term {
