@@ -1,6 +1,6 @@
 // The file agreement.json, which one run saves and a later one may open from.
 import json { Json }
-import ./quotas { NamedShares, Tons }
+import ./quotas { NamedShares }
 
 // `draft` is null if the opening table stands. It's doubly optional only so that a file that leaves
 // it out can be told from one that has null.
@@ -23,15 +23,4 @@ pub fn parse(file: Str, source: [u8]) -> EarlierAgreement {
 
   if saved.draft is none { fail NotAnAgreement { reason: `"draft": is needed` } }
   EarlierAgreement { file, shares: saved.shares }
-}
-
-// Each delegation's saved tons of a stock, or none if the stock isn't carried over.
-pub fn EarlierAgreement.carried_over(self, stock: Str) -> read Map<Text, Tons>? {
-  claim (result is not none) == (@shares.get(stock) is some(saved) and saved.values().sum() > 0)
-  claim if result is some(saved) {
-    @shares.get(stock) is some(listed) and identical(saved, listed)
-  }
-
-  saved = try @shares.get(stock)
-  if saved.any((_, tons) => tons > 0) { saved } else { none }
 }

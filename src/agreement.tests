@@ -3,14 +3,6 @@ fn refusal(source: Str) -> Text {
   "accepted"
 }
 
-test "a stock is carried over if it has tons under exactly that name" {
-  draft = each("530", "null")
-  shares = `{"cod":{"North":0,"South":9},"ling":{"North":0},"eel":{}}`
-  earlier = parse("last.json", `{"draft":` + draft + `,"shares":` + shares + "}")
-  expect earlier.carried_over("cod")?.get("South") == 9
-  expect earlier.carried_over(each("Cod", "ling", "eel", "hake")) is none
-}
-
 table BadFile | source: Str                                | reason: Str {
   empty       | ""                                         | "must be JSON, but is empty"
   a_list      | "[]"                                       | "must be an object"

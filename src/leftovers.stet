@@ -1,10 +1,10 @@
-// Places the tons that are left over from rounding a carried-over table, so that it keeps the
-// terms.
+// Searches for where to put the tons that are left over from rounding a table, so that it keeps the
+// terms. It only proposes moves, and src/carryover.stet checks each one as it makes it.
 //
 // A *move* takes a ton from a share that was rounded up, and adds it to one of the same stock that
 // was rounded down. A broken term is mended a ton at a time, by a *chain* of moves. The first one
 // helps that term, and each of the others makes up for harm that the chain has done so far.
-import ./quotas { Quotas, Rounded, Tons, Transfer, has_same_limits, is_rounding_of }
+import ./quotas { Quotas, Transfer }
 import ./terms { Term }
 
 // There can be too many chains to try them all, so this many are tried for each ton.
@@ -15,36 +15,23 @@ type Chain = List<Transfer>
 // What a chain adds to each sum that it changes, in the order of the terms' positions.
 type Changes = List<(Size, Int)>
 
-// Returns `usual` with its leftover tons placed so that it keeps every term, or none if no way is
-// found. `earlier` has the earlier shares of each stock that's carried over.
-pub fn place(usual: Quotas, earlier: [List<Tons>?], terms: [Term]) -> Quotas? {
-  // Each share stays in proportion, and no other stock changes.
-  claim if result is some(table) { is_rerounding(table, usual, earlier) }
+// How a share compares with its exact proportion.
+pub type Rounded = down | exact | up
 
-  var table = copy usual, planner = Planner.new(usual, earlier, terms)
+// Returns moves after which the table keeps every term, or none if no way is found. `rounded` says
+// how each share is rounded, by stock and seat, and is empty for a stock that isn't carried over.
+pub fn plan(table: Quotas, take rounded: List<List<Rounded>>, terms: [Term]) -> List<Transfer>? {
+  var planner = Planner.new(table, rounded, terms), moves = List<Transfer>()
   for position in 0..terms.size {
     while planner.shortfall(position, 0) != 0 {
       for move in try planner.chain_for(position) {
-        shares = earlier[move.stock] else panic("only a carried-over stock has leftovers")
-
-        // allow(slow-guard): it only goes over the seats, once for each ton that's moved.
-        table.stocks[move.stock].move_leftover(move.from, move.to, shares)
         planner.record(move)
+        moves.push(move)
       }
     }
   }
 
-  table
-}
-
-spec fn is_rerounding(table: Quotas, usual: Quotas, earlier: [List<Tons>?]) -> Bool {
-  has_same_limits(table, usual) and every stock, division in usual.stocks {
-    if earlier.get(stock) is some(some(shares)) {
-      if is_rounding_of(division, shares) { is_rounding_of(table.stocks[stock], shares) }
-    } else {
-      table.stocks[stock] == division
-    }
-  }
+  moves
 }
 
 type Planner {
@@ -52,19 +39,14 @@ type Planner {
   sums: List<i128>,
   // For each stock, the positions of the terms that cover it.
   by_stock: List<List<Size>>,
-  // How each share is rounded, by stock and seat. It's empty for a stock that isn't carried over.
   rounded: List<List<Rounded>>,
 }
 
-fn Planner.new(table: Quotas, earlier: [List<Tons>?], terms: [Term]) -> Planner {
+fn Planner.new(table: Quotas, take rounded: List<List<Rounded>>, terms: [Term]) -> Planner {
   var by_stock = List.filled(table.stocks.size, List<Size>())
   for position, term in terms {
     for stock in term.stocks { by_stock[stock].push(position) }
   }
-
-  rounded = List.filled_by(table.stocks.size, stock => {
-    earlier[stock].map(shares => table.stocks[stock].rounded_from(shares)) else []
-  })
 
   Planner { terms, sums: terms.map(term => term.sum_in(table)), by_stock, rounded }
 }

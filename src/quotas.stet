@@ -1,5 +1,4 @@
 // Quota tables, and the transfers that turn one table into the next.
-import decimal
 
 pub type Tons = Int where 0 <= it
 
@@ -9,6 +8,12 @@ pub type Seat = Size
 // How one fish stock is divided. There is a share for each seat.
 pub type Division { pub readonly limit: Tons, pub readonly shares: List<Tons> }
   claim @shares.sum() == @limit
+
+pub fn Division.new(limit: Tons, take shares: List<Tons>) -> Division {
+  proved require shares.sum() == limit
+
+  Division { limit, shares }
+}
 
 // Returns none unless the shares add up to the limit.
 pub fn Division.of_shares(limit: Tons, shares: [Tons]) -> Division? {
@@ -82,53 +87,6 @@ pub fn Division.even_among(limit: Tons, is_open: [Bool]) -> Division? {
   Division { limit, shares }
 }
 
-// Whether a share of a limit is less than a ton away from the fraction `part / whole` of it.
-pub spec fn is_in_proportion(share: Int, limit: Int, part: Int, whole: Int) -> Bool {
-  (share - 1) * whole < limit * part < (share + 1) * whole
-}
-
-// Whether every share is in proportion to an earlier one. Rounding never gives a ton to a seat that
-// had none, or moves one under the same limit.
-pub spec fn is_rounding_of(division: Division, earlier: [Tons]) -> Bool {
-  division.shares.size == earlier.size and every seat, tons in earlier {
-    is_in_proportion(division.shares[seat], division.limit, tons, earlier.sum())
-      and if tons == 0 or division.limit == earlier.sum() { division.shares[seat] == tons }
-  }
-}
-
-// Divides a stock in the proportions of some earlier shares. Each share is rounded down, and the
-// tons that are left over go to the largest fractions, or to the earliest seats among equal ones.
-pub fn Division.in_proportion(limit: Tons, earlier: [Tons]) -> Division {
-  require earlier.any(tons => tons > 0)
-  claim result.limit == limit and is_rounding_of(result, earlier)
-
-  shares =
-    decimal.split_by_weights(limit, earlier.map(tons => Int(tons))) else panic("somebody had tons")
-  Division { limit, shares: shares.map(tons => Tons(tons)) }
-}
-
-// How a share compares with its exact proportion.
-pub type Rounded = down | exact | up
-
-// Says how each share was rounded, in a division that's in the proportions of these earlier shares.
-pub fn Division.rounded_from(self, earlier: [Tons]) -> List<Rounded> {
-  total = earlier.sum(tons => i128(tons))
-  List.filled_by(earlier.size, seat => {
-    excess = total * @shares[seat] - i128(@limit) * earlier[seat]
-    if excess < 0 { :down } else if excess > 0 { :up } else { :exact }
-  })
-}
-
-// Moves a ton from a share that was rounded up to one that was rounded down.
-pub fn Division.move_leftover(edit self, from: Seat, to: Seat, earlier: [Tons]) {
-  require @rounded_from(earlier)[from] is :up and @rounded_from(earlier)[to] is :down
-  claim @limit == old @limit and @shares.size == old @shares.size
-  claim if is_rounding_of(old self, earlier) { is_rounding_of(self, earlier) }
-
-  @shares[from] -= 1
-  @shares[to] += 1
-}
-
 // `stock` is a position in the treaty's list of stocks.
 pub data Transfer { stock: Size, from: Seat, to: Seat, tons: Tons }
 
@@ -147,7 +105,7 @@ pub spec fn net_gain(swap: [Transfer], stock: Int, seat: Int) -> Int {
 }
 
 // Returns false, and changes nothing, if a seat doesn't exist or the giver has too little.
-fn Division.transfer(edit self, from: Seat, to: Seat, tons: Tons) -> Bool {
+pub fn Division.transfer(edit self, from: Seat, to: Seat, tons: Tons) -> Bool {
   claim @limit == old @limit and @shares.size == old @shares.size
   claim result == (from < @shares.size and to < @shares.size and tons <= old @shares[from])
   claim every seat in 0..@shares.size {

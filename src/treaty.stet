@@ -4,8 +4,8 @@ import printf
 import unicode
 import ./agreement { EarlierAgreement }
 import ./bounds { Bound }
-import ./leftovers
-import ./quotas { Division, Quotas, Tons, is_in_proportion, is_rounding_of }
+import ./carryover { OpeningStock, carries_over, lists_by_seat }
+import ./quotas { Division, Quotas, Tons }
 import ./terms { Term, is_closed, keeps_terms, with_commas }
 
 // A delegation's name is also its transcript's, and has to leave room in a file name's 255 bytes.
@@ -60,7 +60,7 @@ pub type Treaty {
   claim every division in @opening.stocks { division.shares.size == @delegations.size }
   claim keeps_terms(@opening, @terms)
 
-spec fn are_distinct(names: [Text]) -> Bool {
+pub spec fn are_distinct(names: [Text]) -> Bool {
   every later in 0..names.size {
     every earlier in 0..later { names[earlier] != names[later] }
   }
@@ -133,81 +133,40 @@ fn check_distinct(names: [Text], kind: Str) {
   }
 }
 
-// Whether all the saved tons are the delegations', and each one's share is in proportion to its
-// own. It's exactly those tons if it had none, or if the limit is the same as it was.
-spec fn carries_over(division: Division, saved: Map<Text, Tons>, delegations: [Text]) -> Bool {
-  total = saved.values().sum()
-  (every holder, tons in saved { tons == 0 or delegations.has(holder) })
-    and division.shares.size == delegations.size
-    and every seat, name in delegations {
-      tons = saved.get(name) else 0
-      is_in_proportion(division.shares[seat], division.limit, tons, total)
-        and if tons == 0 or division.limit == total { division.shares[seat] == tons }
-    }
-}
-
-// Whether all the saved tons are the delegations', and `shares` has each one's.
-spec fn lists_by_seat(shares: [Tons], saved: Map<Text, Tons>, delegations: [Text]) -> Bool {
-  (every holder, tons in saved { tons == 0 or delegations.has(holder) })
-    and shares.size == delegations.size
-    and shares.sum() == saved.values().sum()
-    and every seat, name in delegations { shares[seat] == (saved.get(name) else 0) }
-}
-
-// Returns each seat's tons of this stock. `saved` has them by name, from the earlier agreement that
-// `file` names.
-fn earlier_shares(
-  stock: StockEntry,
-  saved: Map<Text, Tons>,
-  file: Str,
-  delegations: [Text],
-) -> List<Tons> {
-  proved require are_distinct(delegations)
-  claim fails == any name, tons in saved { tons > 0 and not delegations.has(name) }
-  claim if succeeds { lists_by_seat(result, saved, delegations) }
-
-  var held = List<Tons>.filled(delegations.size, 0)
-  for name, tons in saved {
-    invariant every other, holder in delegations {
-      held[other] == if _rest.has(holder) { 0 } else { saved.get(holder) else 0 }
-    }
-
-    invariant held.sum() + _rest.entry_list().sum(entry => entry.value) == saved.values().sum()
-
-    if tons == 0 { continue }
-    seat = delegations.find(name) else fail InvalidTreaty {
-      reason: "{name} has {tons.with_commas()} t of {stock.name} in {file}, but isn't a delegation",
-    }
-
-    held[seat] = tons
-  }
-
-  held
-}
-
 fn opening_table(
   entries: [StockEntry],
   delegations: [Text],
   terms: [Term],
   earlier: EarlierAgreement?,
 ) -> Quotas {
-  var stocks = List<Division>(), carried = List<List<Tons>?>()
-  for at, stock in entries {
-    if earlier is some(agreement) and agreement.carried_over(stock.name) is some(saved) {
-      shares = earlier_shares(stock, saved, agreement.file, delegations)
-      stocks.push(Division.in_proportion(stock.limit, shares))
-      carried.push(shares)
-    } else {
-      stocks.push(opening_division(stock, at, delegations, terms))
-      carried.push(none)
+  proved require are_distinct(delegations)
+  claim if succeeds { keeps_terms(result, terms) }
+  claim if succeeds {
+    result.stocks.size == entries.size and every at, division in result.stocks {
+      division.limit == entries[at].limit and division.shares.size == delegations.size
     }
   }
 
+  claim if succeeds and earlier is some(agreement) {
+    every at, entry in entries {
+      if agreement.shares.get(entry.name) is some(saved) and saved.values().sum() > 0 {
+        carries_over(result.stocks[at], saved, delegations)
+      }
+    }
+  }
+
+  var stocks = List<OpeningStock>()
+  for position, entry in entries {
+    invariant stocks.size == position
+      and every done, stock in stocks { opens(stock, entries[done], delegations, earlier) }
+
+    stocks.push(opening_stock(entry, position, delegations, terms, earlier))
+  }
+
   // If no placing keeps every term, the refusal names those that the usual rounding breaks.
-  usual = Quotas { stocks }
-  table = leftovers.place(usual, carried, terms) else usual
-  check_opening(table, terms, delegations, entries.map(stock => Text(stock.name))) catch e {
-    if earlier is some(agreement) and carried.any(shares => shares is not none) {
+  table = carryover.place_leftovers(stocks, terms) else carryover.usual_table(stocks)
+  check_opening(table, terms, delegations, entries.map(entry => Text(entry.name))) catch e {
+    if earlier is some(agreement) and stocks.any(stock => stock.is_carried_over()) {
       fail InvalidTreaty { reason: "{e.reason}; it has shares carried over from {agreement.file}" }
     }
 
@@ -217,8 +176,49 @@ fn opening_table(
   table
 }
 
+// Whether this stock has the entry's limit, and is carried over if it has earlier tons.
+spec fn opens(
+  stock: OpeningStock,
+  entry: StockEntry,
+  delegations: [Text],
+  earlier: EarlierAgreement?,
+) -> Bool {
+  if stock.division.limit != entry.limit or stock.division.shares.size != delegations.size {
+    return false
+  }
+
+  if earlier is some(agreement)
+      and agreement.shares.get(entry.name) is some(saved)
+      and saved.values().sum() > 0 {
+    return stock.held is some(held) and lists_by_seat(held, saved, delegations)
+  }
+
+  true
+}
+
 // `position` is the stock's own, in the treaty's list.
-fn opening_division(
+fn opening_stock(
+  entry: StockEntry,
+  position: Size,
+  delegations: [Text],
+  terms: [Term],
+  earlier: EarlierAgreement?,
+) -> OpeningStock {
+  proved require are_distinct(delegations)
+  claim if succeeds { opens(result, entry, delegations, earlier) }
+
+  if earlier is some(agreement) {
+    carried = carryover.carry(agreement, entry.name, entry.limit, delegations) catch e {
+      fail InvalidTreaty { reason: e.reason }
+    }
+
+    if carried is some(stock) { return stock }
+  }
+
+  OpeningStock.fresh(fresh_division(entry, position, delegations, terms))
+}
+
+fn fresh_division(
   stock: StockEntry,
   position: Size,
   delegations: [Text],
