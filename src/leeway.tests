@@ -1,4 +1,5 @@
 import ./samples { Sketch, even_table, terms_around }
+import ./terms { all_kept_by }
 
 type FewTons = Int where 0 <= it <= 5
 type RingSize = Int where 1 <= it <= 3
@@ -33,7 +34,7 @@ test "a trimmed swap keeps the terms, and no smaller cut would" (
   var allowed = all_up_to(tons)
   allowed.retain(smaller => {
     changed = table.after(swap_of(smaller)) else panic("each seat holds 5 tons")
-    terms.all(term => term.is_kept_by(changed))
+    all_kept_by(terms, changed)
   })
 
   expect allowed.any(smaller => swap_of(smaller) == trimmed)
@@ -60,7 +61,7 @@ test "a transfer is barred only if no swap could have it" (sketches: [Sketch; 3]
   for tons in all_up_to(List.filled(size, 2)) {
     swap = swap_of(tons)
     changed = table.after(swap) else panic("each seat holds 5 tons")
-    if not terms.all(term => term.is_kept_by(changed)) { continue }
+    if not all_kept_by(terms, changed) { continue }
     for Transfer { stock, from, to, tons: moved } in swap {
       expect moved == 0 or not Leeway.new(terms, table).bars(stock, from, to, stocks)
     }

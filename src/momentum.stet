@@ -3,7 +3,7 @@
 // The swap is multiplied by a whole number, which keeps the very rates that were accepted. That
 // number doubles at each adoption and halves at each refusal, until it's back to 1.
 import ./quotas { Quotas, Tons, Transfer }
-import ./terms { Term }
+import ./terms { Term, all_kept_by }
 
 // Lots shrink fourfold, so a few adoptions in a row are no sign that a larger one would do.
 const adoptions_before_scaling = 8
@@ -51,7 +51,7 @@ pub fn Momentum.offer(edit self, table: Quotas, terms: [Term]) -> List<Transfer>
   while @is_scaling() {
     if @scaled_swap() is some(swap)
         and table.after(swap) is some(proposed)
-        and terms.all(term => term.is_kept_by(proposed)) {
+        and all_kept_by(terms, proposed) {
       return swap
     }
 

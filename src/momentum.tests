@@ -8,7 +8,7 @@ fn give_away(limit: Tons, wanted: Tons, terms: [Term]) -> (Tons, Int) {
   loop {
     swap = momentum.offer(table, terms) else [Transfer { stock: 0, from: 0, to: 1, tons: 1 }]
     proposed = table.after(swap) else break
-    if not terms.all(term => term.is_kept_by(proposed)) { break }
+    if not all_kept_by(terms, proposed) { break }
     is_adopted = proposed.share(0, 1) <= wanted
     if not is_adopted and not momentum.is_scaling() { break }
 

@@ -2,6 +2,7 @@ import random
 import ./ballot { Answer, Reply }
 import ./samples { Sketch, even_table, one_stock_each, terms_around }
 import ./talks { Talks }
+import ./terms { all_kept_by }
 
 data Outcome { table: Quotas, drafts: Int }
 
@@ -331,7 +332,7 @@ fn is_good_deal(swap: [Transfer], table: Quotas, terms: [Term], prices: [List<In
     if gain * 100 >= loss * 103 { is_welcome = true }
   }
 
-  is_welcome and table.after(swap) is some(changed) and terms.all(term => term.is_kept_by(changed))
+  is_welcome and table.after(swap) is some(changed) and all_kept_by(terms, changed)
 }
 
 type SmallPrice = Int where 1 <= it <= 9
@@ -442,7 +443,7 @@ test "the search never ends while a gift of a ton would be adopted" (
     for from in 0..3 {
       for to in 0..3 {
         proposed = table.after([Transfer { stock, from, to, tons: 1 }]) else continue
-        if not terms.all(term => term.is_kept_by(proposed)) { continue }
+        if not all_kept_by(terms, proposed) { continue }
         gains = List.filled_by(3, seat => {
           worth_with_grudges(proposed, seat, prices[seat], grudges[seat])
             - worth_with_grudges(table, seat, prices[seat], grudges[seat])

@@ -2,7 +2,7 @@
 // only place where a draft can be adopted, so the search that proposes swaps needs no proof.
 import ./ballot { Ballot, Heard, Hearing, Reply, hearing_of }
 import ./quotas { Quotas, Seat, Transfer, differs_by, has_same_limits }
-import ./terms { Term, keeps_terms }
+import ./terms { Term, all_kept_by, keeps_terms }
 
 // `quotas` is the table in force, with the swap made.
 pub data Draft { swap: List<Transfer>, quotas: Quotas, ballot: Ballot }
@@ -118,7 +118,7 @@ pub fn Talks.propose(edit self, swap: [Transfer]) -> Draft {
   claim result.swap == swap and differs_by(result.quotas, @agreement(), swap)
 
   proposed = @agreement().after(swap) else panic("a swap only moves tons that its givers hold")
-  if not @terms.all(term => term.is_kept_by(proposed)) { panic("a swap keeps every term") }
+  if not all_kept_by(@terms, proposed) { panic("a swap keeps every term") }
   @drafts += 1
   draft = Draft { swap: copy swap, quotas: proposed, ballot: Ballot.new(@drafts, @seats) }
   @open = draft

@@ -44,6 +44,12 @@ pub fn Term.is_kept_by(self, table: Quotas) -> Bool {
   (@at_least else sum) <= sum <= (@at_most else sum)
 }
 
+pub fn all_kept_by(terms: [Term], table: Quotas) -> Bool {
+  claim result == keeps_terms(table, terms)
+
+  terms.all(term => term.is_kept_by(table))
+}
+
 // What each ton of a transfer adds to the sum.
 pub fn Term.effect_of(self, transfer: Transfer) -> Int {
   if not @stocks.has(transfer.stock) { return 0 }

@@ -1,6 +1,7 @@
 import random
 import ./quotas { NamedShares }
 import ./samples { Gap, Sketch, terms_around }
+import ./terms { all_kept_by }
 
 const cod = `{"name":"cod","limit":11}`
 const north = `{"name":"North","command":["./north","--quiet"]}`
@@ -321,7 +322,7 @@ test "a season is refused only if no rounding keeps its terms, and is bent only 
     terms += terms_around(tables[rng.below(tables.size)], [sketch])
   }
 
-  tables.retain(table => terms.all(term => term.is_kept_by(table)))
+  tables.retain(table => all_kept_by(terms, table))
   usual = open_season(limits, earlier, []) else panic("there's no term to break")
   opening = open_season(limits, earlier, terms) else {
     expect tables.is_empty()
