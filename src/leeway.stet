@@ -1,18 +1,14 @@
-// How far the terms let a swap go, from the table in force.
-//
-// A market's swap goes once around at most three seats, so at most one of its transfers adds to a
-// term's sum, and at most one takes from it. A term therefore either caps one transfer, or caps how
-// much larger it is than another.
+// How far each term's sum may move from a table, and so how far the terms let a swap go.
 import ./quotas { Quotas, Seat, Tons, Transfer }
 import ./terms { Term }
 
-// A term, and how many tons its sum may rise and fall.
-type Slack { term: Term, to_rise: i128?, to_fall: i128? }
+// A term, and how many tons its sum may rise and fall. One of them is negative if it's broken.
+pub type Slack { pub readonly term: Term, to_rise: i128?, to_fall: i128? }
 
 pub type Leeway {
-  slacks: List<Slack>,
+  pub readonly slacks: List<Slack>,
   // For each stock, the positions of the terms that cover it.
-  by_stock: List<List<Size>>,
+  pub readonly by_stock: List<List<Size>>,
 }
 
 pub fn Leeway.new(terms: [Term], table: Quotas) -> Leeway {
@@ -28,6 +24,23 @@ pub fn Leeway.new(terms: [Term], table: Quotas) -> Leeway {
   Leeway { slacks, by_stock }
 }
 
+// Brings the slacks up to date with a transfer that has been made.
+pub fn Leeway.record(edit self, transfer: Transfer) {
+  for position in @by_stock[transfer.stock] {
+    edit slack = @slacks[position]
+    change = slack.term.effect_of(transfer) * transfer.tons
+    slack.to_rise = slack.to_rise.map(room => room - change)
+    slack.to_fall = slack.to_fall.map(room => room + change)
+  }
+}
+
+// How far the sum would be below its floor after this change. It's negative above the ceiling.
+pub fn Slack.shortfall_after(self, change: Int) -> i128 {
+  if @to_fall is some(room) and room + change < 0 { return -(room + change) }
+  if @to_rise is some(room) and room - change < 0 { return room - change }
+  0
+}
+
 // How many tons of the term's stocks may pass between these seats, or none if it sets no limit.
 fn Slack.room(self, from: Seat, to: Seat) -> i128? {
   is_leaving = @term.seats.has(from)
@@ -38,7 +51,12 @@ fn Slack.room(self, from: Seat, to: Seat) -> i128? {
 // The transfer at `at` may move this many tons, on top of those that the one at `offset_by` moves.
 pub data Cap { at: Size, tons: Tons, offset_by: Size? }
 
-// Returns the caps that could matter to this swap, or to a smaller one along the same path.
+// Returns the caps that could matter to this swap, or to a smaller one along the same path. The
+// table has to keep the terms.
+//
+// A market's swap goes once around at most three seats, so at most one of its transfers adds to a
+// term's sum, and at most one takes from it. A term therefore either caps one transfer, or caps how
+// much larger it is than another.
 pub fn Leeway.caps_on(self, swap: [Transfer]) -> List<Cap> {
   var caps = List<Cap>()
   for at, transfer in swap {

@@ -67,3 +67,20 @@ test "a transfer is barred only if no swap could have it" (sketches: [Sketch; 3]
     }
   }
 }
+
+test "the slacks follow the transfers that are recorded, even past a bound" (
+  sketches: [Sketch; 3],
+  tons: [FewTons; 3],
+) {
+  table = even_table([15, 15, 15], 3)
+  terms = terms_around(table, sketches)
+  swap = swap_of(tons.map(each => Int(each)))
+  var leeway = Leeway.new(terms, table)
+  for transfer in swap { leeway.record(transfer) }
+
+  changed = table.after(swap) else panic("each seat holds 5 tons")
+  expect leeway == Leeway.new(terms, changed)
+  for slack in leeway.slacks {
+    expect (slack.shortfall_after(0) == 0) == slack.term.is_kept_by(changed)
+  }
+}

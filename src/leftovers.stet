@@ -4,6 +4,7 @@
 // A *move* takes a ton from a share that was rounded up, and adds it to one of the same stock that
 // was rounded down. A broken term is mended a ton at a time, by a *chain* of moves. The first one
 // helps that term, and each of the others makes up for harm that the chain has done so far.
+import ./leeway { Leeway }
 import ./quotas { Quotas, Transfer }
 import ./terms { Term }
 
@@ -21,9 +22,9 @@ pub type Rounded = down | exact | up
 // Returns moves after which the table keeps every term, or none if no way is found. `rounded` says
 // how each share is rounded, by stock and seat, and is empty for a stock that isn't carried over.
 pub fn plan(table: Quotas, take rounded: List<List<Rounded>>, terms: [Term]) -> List<Transfer>? {
-  var planner = Planner.new(table, rounded, terms), moves = List<Transfer>()
+  var planner = Planner { leeway: Leeway.new(terms, table), rounded }, moves = List<Transfer>()
   for position in 0..terms.size {
-    while planner.shortfall(position, 0) != 0 {
+    while planner.leeway.slacks[position].shortfall_after(0) != 0 {
       for move in try planner.chain_for(position) {
         planner.record(move)
         moves.push(move)
@@ -34,34 +35,20 @@ pub fn plan(table: Quotas, take rounded: List<List<Rounded>>, terms: [Term]) -> 
   moves
 }
 
-type Planner {
-  terms: [Term],
-  sums: List<i128>,
-  // For each stock, the positions of the terms that cover it.
-  by_stock: List<List<Size>>,
-  rounded: List<List<Rounded>>,
-}
-
-fn Planner.new(table: Quotas, take rounded: List<List<Rounded>>, terms: [Term]) -> Planner {
-  var by_stock = List.filled(table.stocks.size, List<Size>())
-  for position, term in terms {
-    for stock in term.stocks { by_stock[stock].push(position) }
-  }
-
-  Planner { terms, sums: terms.map(term => term.sum_in(table)), by_stock, rounded }
-}
+// The table as the moves so far have left it.
+type Planner { leeway: Leeway, rounded: List<List<Rounded>> }
 
 fn Planner.record(edit self, move: Transfer) {
   @rounded[move.stock][move.from] = :down
   @rounded[move.stock][move.to] = :up
-  for (position, change) in @changes_by([move]) { @sums[position] += change }
+  @leeway.record(move)
 }
 
 fn Planner.changes_by(self, chain: [Transfer]) -> Changes {
   var changes = Map<Size, Int>()
   for move in chain {
-    for position in @by_stock[move.stock] {
-      effect = @terms[position].effect_of(move)
+    for position in @leeway.by_stock[move.stock] {
+      effect = @leeway.slacks[position].term.effect_of(move)
       if effect != 0 { changes.get_or_insert(position, 0) += effect }
     }
   }
@@ -69,14 +56,6 @@ fn Planner.changes_by(self, chain: [Transfer]) -> Changes {
   changes
     .filter_map((position, change) => if change == 0 { none } else { (position, change) })
     .sorted()
-}
-
-// How far a term's sum would be below its floor after this change. It's negative above the ceiling.
-fn Planner.shortfall(self, position: Size, change: Int) -> i128 {
-  (term, sum) = (@terms[position], @sums[position] + change)
-  if term.at_least is some(floor) and sum < floor { return floor - sum }
-  if term.at_most is some(ceiling) and sum > ceiling { return ceiling - sum }
-  0
 }
 
 // Returns a chain that brings the broken term nearer to its bound, and leaves no term worse off. If
@@ -87,9 +66,10 @@ fn Planner.chain_for(self, broken: Size) -> Chain? {
   novel.push_back([])
   while (novel.pop_front() else repeats.pop_front()) is some(chain) {
     (position, effect) = @need(broken, @changes_by(chain)) else panic("the chain is unfinished")
-    for stock in @terms[position].stocks {
+    term = @leeway.slacks[position].term
+    for stock in term.stocks {
       for move in @moves_after(chain, stock) {
-        if @terms[position].effect_of(move) != effect { continue }
+        if term.effect_of(move) != effect { continue }
         longer = chain + [move]
         changes = @changes_by(longer)
         if @need(broken, changes) is none { return longer }
@@ -108,13 +88,14 @@ fn Planner.chain_for(self, broken: Size) -> Chain? {
 // sum, or none if the chain is finished.
 fn Planner.need(self, broken: Size, changes: Changes) -> (Size, Int)? {
   for (position, change) in changes {
-    (before, after) = (@shortfall(position, 0), @shortfall(position, change))
+    slack = @leeway.slacks[position]
+    (before, after) = (slack.shortfall_after(0), slack.shortfall_after(change))
     if after > max(before, 0) { return (position, 1) }
     if after < min(before, 0) { return (position, -1) }
   }
 
   if changes.any(((position, _)) => position == broken) { return none }
-  (broken, if @shortfall(broken, 0) > 0 { 1 } else { -1 })
+  (broken, if @leeway.slacks[broken].shortfall_after(0) > 0 { 1 } else { -1 })
 }
 
 // The moves of this stock between shares that the chain hasn't changed.
