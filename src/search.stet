@@ -4,14 +4,23 @@
 // then gifts, each in a shuffled order and up to one size of lot. The lots shrink from pass to
 // pass, down to a single ton, and then a new round starts from the whole stock. The search is over
 // when it has been through every size with nothing adopted.
+//
+// A large deal may first be found in small lots, so two things are scaled up. One is a lead's swap,
+// once that lead keeps being adopted. The other is all that a round has changed, for a deal whose
+// swaps take turns, where each makes room for the next and none can grow by itself. A scaled swap
+// goes before any lead. It doubles when it's adopted, and halves when it's refused or can't be
+// made.
 import random
 import tasks
 import ./ballot { Ballot }
 import ./haggling { Gift, Market, Ring, Trade, has_room }
 import ./leeway { Leeway }
-import ./momentum { Momentum }
 import ./quotas { Quotas, Seat, Tons, Transfer }
+import ./scaling { Scaling }
 import ./terms { Term }
+
+// Lots shrink fourfold, so a few adoptions in a row are no sign that a larger one would do.
+const adoptions_before_scaling = 8
 
 // The stocks that change hands in a swap, in order around its ring.
 type Route = List<Size>
@@ -40,8 +49,9 @@ pub type Search {
   stages: List<Stage> = [],
   routes: List<Route> = [],
   leads: List<Lead> = [],
-  // What has been adopted along the lead in hand, or else in the last round.
-  momentum: Momentum = Momentum.new(),
+  // How many swaps of the lead in hand have been adopted, not counting scaled ones.
+  lead_adoptions: Size = 0,
+  scaling: Scaling? = none,
   // Whether the swap in hand is being proposed for the second time.
   is_retrying: Bool = false,
 }
@@ -75,8 +85,10 @@ pub fn Search.next(edit self, table: Quotas) -> List<Transfer>? {
   leeway = Leeway.new(@terms, table)
   loop {
     heed_signals()
-    if @momentum.offer(table, @terms) is some(swap) { return swap }
-    if @leads.last() is some(lead) {
+    if @scaling is some(scaling) {
+      if scaling.offer(table, @terms) is some(swap) { return swap }
+      @scaling = scaling.halved()
+    } else if @leads.last() is some(lead) {
       offer = match lead {
         :ring(ring) => @market.offer(table, leeway, ring)
         :gift(gift) => @market.offer_gift(table, leeway, gift)
@@ -106,11 +118,15 @@ pub fn Search.learn(edit self, swap: [Transfer], vote: Ballot) {
 
   if vote.is_carried() { @last_fruitful_pass = @passes }
 
-  // A scaled swap may be refused just for its size, so it teaches the market nothing.
-  was_scaled = @momentum.is_scaling()
-  @momentum.learn(swap, vote.is_carried())
-  if was_scaled { return }
+  if @scaling is some(scaling) {
+    // A scaled swap may be refused just for its size, so it teaches the market nothing.
+    @scaling = if vote.is_carried() { scaling.doubled() } else { scaling.halved() }
+  } else {
+    @learn_about_lead(swap, vote)
+  }
+}
 
+fn Search.learn_about_lead(edit self, swap: [Transfer], vote: Ballot) {
   lead = @leads.last() else panic("a swap has been proposed")
   is_price_disputed = match lead {
     :ring(ring) => {
@@ -124,12 +140,17 @@ pub fn Search.learn(edit self, swap: [Transfer], vote: Ballot) {
   }
 
   // A lead is followed for as long as it succeeds, or there's a price to haggle over.
-  if not vote.is_carried() and not is_price_disputed { @drop_lead() }
+  if vote.is_carried() {
+    @lead_adoptions += 1
+    if @lead_adoptions >= adoptions_before_scaling { @scaling = Scaling.new(swap) }
+  } else if not is_price_disputed {
+    @drop_lead()
+  }
 }
 
 fn Search.drop_lead(edit self) {
   _ = @leads.pop()
-  @momentum = Momentum.new()
+  @lead_adoptions = 0
 }
 
 // A delegation's rates change with its shares and with the size of a swap, so each pass forgets
@@ -137,7 +158,7 @@ fn Search.drop_lead(edit self) {
 fn Search.begin_pass(edit self, table: Quotas) {
   size = @passes % @lot_sizes.size
   if size == 0 {
-    @momentum = Momentum.between(@round_opening, table)
+    @scaling = Scaling.between(@round_opening, table)
     @round_opening = table
   }
 

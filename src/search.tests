@@ -1,6 +1,6 @@
 import random
 import ./ballot { Answer, Reply }
-import ./samples { Sketch, even_table, one_stock_each, terms_around }
+import ./samples { Sketch, even_table, one_stock_each, table_of, terms_around }
 import ./talks { Talks }
 import ./terms { all_kept_by }
 
@@ -482,3 +482,39 @@ test "a deal that passes through a small stock doesn't crawl" {
 
   expect outcome.drafts <= 2000 and outcome.table.share(1, 1) <= 21_435
 }
+
+// Seat 0 holds a whole stock, and the search has only lots of a ton. The two accept any gift to
+// seat 1 until it has `wanted`. Returns what seat 1 ends with, and the number of drafts.
+fn give_away(limit: Tons, wanted: Tons, terms: [Term]) -> (Tons, Int) {
+  var table = table_of([[limit, 0]]), drafts = 0
+  var search = Search { ..Search.new(table, 2, terms, 1), lot_sizes: [[1]] }
+  while search.next(table) is some(swap) {
+    proposed = table.after(swap) else panic("a giver doesn't hold its tons")
+    is_welcome = table.share(0, 1) < proposed.share(0, 1) <= wanted
+    drafts += 1
+
+    var vote = Ballot.new(drafts, 2)
+    for seat in 0..2 {
+      _ = vote.hear(seat, Reply {
+        draft: drafts,
+        answer: if is_welcome { :better } else { :worse },
+      })
+    }
+
+    search.learn(swap, vote)
+    if is_welcome { table = proposed }
+  }
+
+  (table.share(0, 1), drafts)
+}
+
+test "a gift of a ton grows to any size, and stops at the last ton that can be given" (
+  limit: Tons,
+  wanted: Tons,
+  ceiling: Tons,
+) {
+  (given, drafts) = give_away(limit, wanted, [Term { seats: [1], stocks: [0], at_most: ceiling }])
+  expect given == min(limit, min(wanted, ceiling)) and drafts < 300
+}
+
+expect give_away(Int.max_value(), Int.max_value(), []).0 == Int.max_value()
