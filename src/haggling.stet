@@ -180,12 +180,10 @@ fn Market.rule_out(edit self, trade: Trade, rate: F64) {
 // A transfer with nothing in return, for tons that their holder can't use.
 pub data Gift { stock: Size, from: Seat, to: Seat }
 
-// Returns none if the giver seems to value this stock, or has none that the terms let it give.
-pub fn Market.offer_gift(self, table: Quotas, leeway: Leeway, gift: Gift) -> List<Transfer>? {
-  // A refusal only hints that the giver values the stock, since it may have minded what it was to
-  // get or who was to gain. So once the lots are down to a ton, every gift is offered.
-  if @valued.has((gift.from, gift.stock)) and @lots.any(lot => lot > 1) { return none }
+pub fn Market.seems_to_value(self, seat: Seat, stock: Size) -> Bool { @valued.has((seat, stock)) }
 
+// Returns none if the giver has none of this stock that the terms let it give.
+pub fn Market.offer_gift(self, table: Quotas, leeway: Leeway, gift: Gift) -> List<Transfer>? {
   tons = @supply(table, gift.stock, gift.from)
   whole_supply = [Transfer { stock: gift.stock, from: gift.from, to: gift.to, tons }]
   swap = trim(whole_supply, leeway.caps_on(whole_supply))

@@ -40,6 +40,7 @@ pub type Search {
   lot_sizes: List<List<Tons>>,
   // The table that this round began with.
   round_opening: Quotas,
+  // How many passes have begun.
   passes: Size = 0,
   // The last pass in which a draft was adopted, or 0.
   last_fruitful_pass: Size = 0,
@@ -67,6 +68,9 @@ pub fn Search.new(opening: Quotas, seats: Size, terms: [Term], seed: u64) -> Sea
   Search { seats, terms: copy terms, rng: random.new(seed), lot_sizes, round_opening: opening }
 }
 
+// Each size of lot costs a pass of drafts, so large lots shrink fourfold. Small ones only halve,
+// since a few whole tons allow few rates, and from 16 t that takes just two more passes. Rounding
+// up keeps a ton in a small stock's lot while the larger stocks' are still shrinking.
 fn smaller_lot(lot: Tons) -> Tons {
   lot.ceil_div(if lot > 16 { 4 } else { 2 })
 }
@@ -91,7 +95,11 @@ pub fn Search.next(edit self, table: Quotas) -> List<Transfer>? {
     } else if @leads.last() is some(lead) {
       offer = match lead {
         :ring(ring) => @market.offer(table, leeway, ring)
-        :gift(gift) => @market.offer_gift(table, leeway, gift)
+        :gift(gift) => if @is_worth_offering(gift) {
+          @market.offer_gift(table, leeway, gift)
+        } else {
+          none
+        }
       }
 
       if offer is some(swap) { return swap }
@@ -109,6 +117,14 @@ pub fn Search.next(edit self, table: Quotas) -> List<Transfer>? {
     }
   }
 }
+
+// A refusal only hints that the giver values the stock, since it may have minded what it was to get
+// or who was to gain. So a round's last pass, whose lots are a ton, offers every gift.
+fn Search.is_worth_offering(self, gift: Gift) -> Bool {
+  @is_last_pass_of_round() or not @market.seems_to_value(gift.from, gift.stock)
+}
+
+fn Search.is_last_pass_of_round(self) -> Bool { @passes % @lot_sizes.size == 0 }
 
 // Takes the vote on the swap that `next` returned last.
 pub fn Search.learn(edit self, swap: [Transfer], vote: Ballot) {
