@@ -70,11 +70,11 @@ pub fn Market.offer(self, table: Quotas, leeway: Leeway, ring: Ring) -> List<Tra
 
   markup = product.pow(-1.0 / F64(ring.size))
   weights = weights_at(to_beat.map(rate => rate * markup))
-  if in_proportion(weights, most, caps, to_beat) is some(swap) { return swap }
+  if largest_swap(weights, most, caps, to_beat) is some(swap) { return swap }
   if caps.all(cap => cap.offset_by is none) { return none }
 
   for even in ton_for_ton_weights(to_beat) {
-    if in_proportion(even, most, caps, to_beat) is some(swap) { return swap }
+    if largest_swap(even, most, caps, to_beat) is some(swap) { return swap }
   }
 
   none
@@ -110,7 +110,7 @@ fn ton_for_ton_weights(to_beat: [F64]) -> List<List<F64>> {
 
 // Returns the largest part of `most` that has about these proportions, meets the caps and beats the
 // rates.
-fn in_proportion(weights: [F64], most: [Transfer], caps: [Cap], to_beat: [F64]) -> List<Transfer>? {
+fn largest_swap(weights: [F64], most: [Transfer], caps: [Cap], to_beat: [F64]) -> List<Transfer>? {
   var scale = F64.infinity(), least_weight = F64.infinity()
   for at, weight in weights {
     scale = min(scale, F64(most[at].tons) / weight)

@@ -193,7 +193,7 @@ fn Mediator.negotiate(edit self) -> Ending {
     // Every draft needs every seat's consent, so one absence ends the talks.
     if @absences.entry_list().first() is some(first) { return :broken_off(first.key, first.value) }
 
-    found = swaps.next(@talks.agreement()) catch search.Interrupted(_) { return :interrupted }
+    found = swaps.next(@talks.in_force()) catch search.Interrupted(_) { return :interrupted }
     swap = found else return :settled
     if @talks.drafts >= @procedure.max_drafts { return :out_of_drafts }
     vote = @put_to_vote(swap)
@@ -211,7 +211,7 @@ fn Mediator.put_to_vote(edit self, swap: [Transfer]) -> Ballot {
   // They compare it with the table in force, from which it differs by just this swap.
   claim before protocol.question_line(treaty, _, current, proposed) {
     identical(treaty, old @treaty)
-      and current == (old @talks).agreement()
+      and current == (old @talks).in_force()
       and differs_by(proposed, current, swap)
   }
 
@@ -233,7 +233,7 @@ fn Mediator.put_to_vote(edit self, swap: [Transfer]) -> Ballot {
     and identical(@talks.closed, old @talks.closed + [held])
     and identical(result, held.ballot)
     and held.swap == swap
-    and differs_by(held.quotas, (old @talks).agreement(), swap)
+    and differs_by(held.quotas, (old @talks).in_force(), swap)
 
   claim milestones(@history)
     == milestones(old @history) + [Happening.proposal(result.draft, copy swap), :vote(result)]
@@ -241,7 +241,7 @@ fn Mediator.put_to_vote(edit self, swap: [Transfer]) -> Ballot {
   draft = @talks.propose(swap)
   @transcripts.announce(report.proposal(@treaty, draft.ballot.draft, swap))
   @history = proof_only(@history + [Happening.proposal(draft.ballot.draft, draft.swap)])
-  question = protocol.question_line(@treaty, draft.ballot.draft, @talks.agreement(), draft.quotas)
+  question = protocol.question_line(@treaty, draft.ballot.draft, @talks.in_force(), draft.quotas)
   for seat in @programs.broadcast(question) { @note_absence(seat, :stopped_reading) }
 
   // An objection doesn't end the vote early, since the others could tell that from the timing.

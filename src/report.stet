@@ -82,13 +82,13 @@ fn ignored_line(line: [u8], hearing: Hearing?) -> Text {
 fn quoted(line: [u8]) -> Text { "\"{printf.replace_control_chars(line.utf8_lossy())}\"" }
 
 // The table that the talks ended with, and which draft it was.
-pub fn conclusion(treaty: Treaty, outcome: Conclusion) -> Text {
-  heading = match outcome.draft {
+pub fn conclusion(treaty: Treaty, conclusion: Conclusion) -> Text {
+  heading = match conclusion.draft {
     some(draft) => "The agreement is draft {draft}, the last that everybody accepted."
     none => "No draft was adopted. The opening table stands, and nobody voted on it."
   }
 
-  "{heading}\n\n{table_and_terms(treaty, outcome.quotas)}"
+  "{heading}\n\n{table_and_terms(treaty, conclusion.quotas)}"
 }
 
 // This is for the operator alone, since it may name a delegation that fell silent.

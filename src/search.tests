@@ -19,10 +19,10 @@ fn negotiate_within(
 ) -> Outcome {
   seats = opening.stocks[0].shares.size
   var state = Talks.new(opening, seats, terms), search = Search.new(opening, seats, terms, seed)
-  while search.next(state.agreement()) is some(swap) {
+  while search.next(state.in_force()) is some(swap) {
     draft = state.propose(swap)
     for seat in 0..seats {
-      gain = score(draft.quotas, seat) - score(state.agreement(), seat)
+      gain = score(draft.quotas, seat) - score(state.in_force(), seat)
       answer: Answer = if gain > 0.0 { :better } else if gain < 0.0 { :worse } else { :same }
       _ = state.hear(seat, Reply { draft: draft.ballot.draft, answer })
     }
@@ -30,7 +30,7 @@ fn negotiate_within(
     search.learn(swap, state.close_vote())
   }
 
-  Outcome { table: state.agreement(), drafts: state.drafts }
+  Outcome { table: state.in_force(), drafts: state.drafts }
 }
 
 fn Quotas.rows(self) -> List<List<Tons>> { @stocks.map(division => division.shares) }
@@ -160,11 +160,11 @@ test "every swap can be made in talks of any shape, with stocks of any size" (
   opening = even_table(limits, seats)
   var state = Talks.new(opening, seats, terms_around(opening, sketches))
   var search = Search.new(opening, seats, state.terms, seed)
-  while state.drafts < 200 and search.next(state.agreement()) is some(swap) {
+  while state.drafts < 200 and search.next(state.in_force()) is some(swap) {
     // One seat objects, or nobody does if this is past the last seat.
     objector = Int(objectors[state.drafts % 16]) % (seats + 1)
     draft = state.propose(swap)
-    expect draft.quotas != state.agreement()
+    expect draft.quotas != state.in_force()
     for seat in 0..seats {
       answer: Answer = if seat == objector { :worse } else { :better }
       _ = state.hear(seat, Reply { draft: draft.ballot.draft, answer })

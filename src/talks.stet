@@ -83,8 +83,8 @@ pub fn Talks.new(opening: Quotas, seats: Size, terms: [Term]) -> Talks {
   Talks { seats, opening, terms: copy terms }
 }
 
-// The table in force.
-pub fn Talks.agreement(self) -> read Quotas {
+// The last table that was adopted, or else the opening one.
+pub fn Talks.in_force(self) -> read Quotas {
   claim has_same_limits(result, @opening)
   claim result == if @last_adopted is some(draft) { draft.quotas } else { @opening }
 
@@ -107,7 +107,7 @@ pub fn Talks.conclusion(self) -> Conclusion {
 
   claim has_same_limits(result.quotas, @opening) and keeps_terms(result.quotas, @terms)
 
-  Conclusion { draft: @last_adopted?.ballot.draft, quotas: @agreement() }
+  Conclusion { draft: @last_adopted?.ballot.draft, quotas: @in_force() }
 }
 
 // Opens the vote on the table that this swap gives, and returns that draft.
@@ -115,9 +115,9 @@ pub fn Talks.propose(edit self, swap: [Transfer]) -> Draft {
   require @open is none
   claim @drafts == old @drafts + 1 and identical(@last_adopted, old @last_adopted)
   claim @open is some(draft) and identical(draft, result) and draft.ballot.heard.is_empty()
-  claim result.swap == swap and differs_by(result.quotas, @agreement(), swap)
+  claim result.swap == swap and differs_by(result.quotas, @in_force(), swap)
 
-  proposed = @agreement().after(swap) else panic("a swap only moves tons that its givers hold")
+  proposed = @in_force().after(swap) else panic("a swap only moves tons that its givers hold")
   if not all_kept_by(@terms, proposed) { panic("a swap keeps every term") }
   @drafts += 1
   draft = Draft { swap: copy swap, quotas: proposed, ballot: Ballot.new(@drafts, @seats) }

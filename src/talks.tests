@@ -18,7 +18,7 @@ test "each draft builds on the last one that was adopted" {
     _ = talks.close_vote()
   }
 
-  expect talks.agreement().stocks[0].shares == [48, 52]
+  expect talks.in_force().stocks[0].shares == [48, 52]
   expect talks.last_adopted?.ballot.draft == 3
 }
 
@@ -34,7 +34,7 @@ test "consent that comes after the vote counts for neither that draft nor the ne
   expect talks.hear(0, Reply { draft: 1, answer: :better }) == :late
   _ = talks.hear(1, Reply { draft: 2, answer: :better })
   _ = talks.close_vote()
-  expect talks.last_adopted is none and talks.agreement() == talks.opening
+  expect talks.last_adopted is none and talks.in_force() == talks.opening
 }
 
 test "a draft may reach a bound, but can't cross it" {
