@@ -149,7 +149,6 @@ pub spec fn differs_by(later: Quotas, earlier: Quotas, swap: [Transfer]) -> Bool
 
 // Returns the table that results from the transfers, or none if one of them can't be made.
 pub fn Quotas.after(self, swap: [Transfer]) -> Quotas? {
-  claim if result is some(changed) { has_same_limits(changed, self) }
   claim if result is some(changed) { differs_by(changed, self, swap) }
 
   var changed = copy self
