@@ -7,6 +7,7 @@ import unix
 import server/scenarios { CommandResult, read_file, run_command, start_command, write_file }
 import ./model { Move, Round }
 import ./protocol { Question }
+import ./samples { treaty_json }
 
 // Answers each question. North prefers cod, and South prefers ling.
 fn answer_each(respond: fn(Int, Str)) -> u8 {
@@ -122,13 +123,12 @@ fn delegate(program: Str) -> u8 {
   }
 }
 
-fn treaty_with(north: Str, south: Str) -> Text {
-  `{"stocks":[{"name":"cod","limit":2000},{"name":"ling","limit":2000}],"delegations":[`
-    + `{"name":"North","command":["`
-    + north
-    + `"]},{"name":"South","command":["`
-    + south
-    + `"]}]}`
+fn treaty_with(north: Str, south: Str, terms: Str? = none) -> Text {
+  treaty_json(
+    `{"name":"cod","limit":2000},{"name":"ling","limit":2000}`,
+    `{"name":"North","command":["` + north + `"]},{"name":"South","command":["` + south + `"]}`,
+    terms,
+  )
 }
 
 fn with_programs(north: Str, south: Str, scene: fn()) {
@@ -652,10 +652,7 @@ test "whole talks go as the model says" (plans: Plans, patience: Patience, seed:
 }
 
 fn write_terms(terms: Str, north: Str = "honest", south: Str = "honest") {
-  write_file(
-    "treaty.json",
-    treaty_with(north, south).trim_suffix("}") + `,"terms":[` + terms + "]}",
-  )
+  write_file("treaty.json", treaty_with(north, south, terms))
 }
 
 test "nothing is started, printed or saved if a term is wrong or broken" with scenarios {

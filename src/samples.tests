@@ -1,4 +1,4 @@
-// Tables and terms for the other tests.
+// Tables, terms and treaty files for the other tests.
 import ./quotas { Division, Quotas, Tons }
 import ./terms { Term }
 
@@ -55,4 +55,10 @@ pub fn terms_around(table: Quotas, sketches: [Sketch]) -> List<Term> {
 fn members(bits: u8, size: Size) -> List<Size> {
   chosen = Int(bits) % ((1 << size) - 1) + 1
   List.filled_by(size, at => Size(at)).filter(at => ((chosen >> at) & 1) == 1)
+}
+
+// Each argument is the entries of that list, in JSON. Without `terms`, the file has no such list.
+pub fn treaty_json(stocks: Str, delegations: Str, terms: Str? = none) -> Text {
+  last_field = terms.map(entries => `,"terms":[` + entries + "]") else ""
+  `{"stocks":[` + stocks + `],"delegations":[` + delegations + "]" + last_field + "}"
 }

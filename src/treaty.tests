@@ -1,24 +1,20 @@
 import random
 import ./quotas { NamedShares }
-import ./samples { Gap, Sketch, terms_around }
+import ./samples { Gap, Sketch, terms_around, treaty_json }
 import ./terms { all_kept_by }
 
 const cod = `{"name":"cod","limit":11}`
 const north = `{"name":"North","command":["./north","--quiet"]}`
 const south = `{"name":"South","command":["./south"]}`
 
-fn source(stocks: Str, delegations: Str) -> Text {
-  `{"stocks":[` + stocks + `],"delegations":[` + delegations + "]}"
-}
-
 fn refusal(stocks: Str, delegations: Str) -> Text {
-  _ = parse(source(stocks, delegations)) catch e { return e.reason }
+  _ = parse(treaty_json(stocks, delegations)) catch e { return e.reason }
   "accepted"
 }
 
 test "a stock opens with the shares that are given, or else with even ones" {
   ling = `{"name":"ling","limit":9,"opening":{"South":9}}`
-  treaty = parse(source("{cod},{ling}", "{north},{south}"))
+  treaty = parse(treaty_json("{cod},{ling}", "{north},{south}"))
   expect treaty.stock_names == ["cod", "ling"]
   expect treaty.delegations[0].command == ["./north", "--quiet"]
   expect treaty.opening.stocks.map(division => division.shares) == [[6, 5], [0, 9]]
@@ -60,7 +56,7 @@ expect refusal(cod, "{north},{south.replace("South", "x".repeat(201))}").contain
 // Cod opens as [6, 5], and ling as [4000, 6000].
 fn with_terms(terms: Str) -> Treaty {
   ling = `{"name":"ling","limit":10000,"opening":{"North":4000,"South":6000}}`
-  parse(source("{cod},{ling}", "{north},{south}").trim_suffix("}") + `,"terms":[` + terms + "]}")
+  parse(treaty_json("{cod},{ling}", "{north},{south}", terms))
 }
 
 fn refusal_of_terms(terms: Str) -> Text {
@@ -151,8 +147,8 @@ test "a stock with tons can't be closed to everybody" {
 }
 
 test "a stock with no tons may be closed to everybody" {
-  file = source(`{"name":"cod","limit":0}`, "{north},{south}").trim_suffix("}")
-    + `,"terms":[{"delegations":["North","South"],"at_most":"100%"}]}`
+  closing = `{"delegations":["North","South"],"at_most":"100%"}`
+  file = treaty_json(`{"name":"cod","limit":0}`, "{north},{south}", closing)
   expect parse(file).opening.stocks[0].shares == [0, 0]
 }
 
@@ -160,7 +156,7 @@ test "a stock with no tons may be closed to everybody" {
 fn opening_from(shares: Str, stocks: Str, terms: Str = "") -> List<List<Tons>> {
   named = json.try_decode<NamedShares>(shares) else panic("those aren't shares")
   earlier = EarlierAgreement { file: "last.json", shares: named }
-  file = source(stocks, "{north},{south}").trim_suffix("}") + `,"terms":[` + terms + "]}"
+  file = treaty_json(stocks, "{north},{south}", terms)
   parse(file, earlier).opening.stocks.map(division => division.shares)
 }
 
