@@ -42,6 +42,8 @@ fn worth(table: Quotas, seat: Seat, prices: [Int]) -> F64 {
   F64(total)
 }
 
+// Swaps and rings
+
 test "two delegations each end up with the stock that they prefer" (seed: u64) {
   prices: List<List<Int>> = [[3, 1], [1, 3]]
   outcome = negotiate(even_table([1000, 1000], 2), seed, (table, seat) => {
@@ -87,15 +89,6 @@ test "three delegations trade in a ring when no two of them can" (seed: u64) {
   prices: List<List<Int>> = [[2, 3, 0], [0, 2, 3], [3, 0, 2]]
   outcome = negotiate(opening, seed, (table, seat) => worth(table, seat, prices[seat]))
   expect outcome.table.rows() == [[0, 0, 60], [60, 0, 0], [0, 60, 0]]
-}
-
-test "tons that a fleet can't catch go to one that can" (seed: u64) {
-  capacities = [123, 2000, 300]
-  outcome = negotiate(even_table([900], 3), seed, (table, seat) => {
-    F64(min(table.share(0, seat), capacities[seat]))
-  })
-
-  expect outcome.table.rows() == [[123, 477, 300]]
 }
 
 test "the smallest and largest stocks are handled" {
@@ -200,6 +193,8 @@ test "nobody loses, and no good swap between two delegations is left" (
     }
   }
 }
+
+// Under terms
 
 test "tons that their holder doesn't care about are given up to the bound" (seed: u64) {
   term = each(
@@ -365,6 +360,8 @@ test "whatever the terms, no good swap between two delegations is left" (
   }
 }
 
+// Scaling up
+
 // What a ton of a stock is worth up to the most that a fleet can catch, and the fee on each beyond.
 data Want { value: Int, most: Int, fee: Int = 2 }
 
@@ -414,50 +411,6 @@ test "among fleets that pay fees, the talks end well within the limit on drafts"
   )
 
   expect outcome.drafts < 4000
-}
-
-test "a gift is proposed even if its giver has refused to swap that stock" {
-  opening = one_stock_each([1000, 1000])
-  prices: List<List<Int>> = [[-1, -5], [10, 10]]
-  outcome = negotiate(opening, u64(each(1..=10)), (table, seat) => worth(table, seat, prices[seat]))
-  expect outcome.table.rows() == [[0, 1000], [0, 1000]] and outcome.drafts < 200
-}
-
-type SignedPrice = Int where -5 <= it <= 5
-
-// A delegation may dislike its own tons, and may grudge the next seat its tons of each stock.
-test "the search never ends while a gift of a ton would be adopted" (
-  limits: [SmallLimit; 2],
-  prices: [[SignedPrice; 2]; 3],
-  grudges: [[Bool; 2]; 3],
-  sketches: Sketches,
-  seed: u64,
-) {
-  opening = even_table(limits.map(limit => Tons(limit)), 3)
-  terms = terms_around(opening, sketches)
-  table = negotiate_within(terms, opening, seed, (draft, seat) => {
-    worth_with_grudges(draft, seat, prices[seat], grudges[seat])
-  }).table
-
-  for stock in 0..2 {
-    for from in 0..3 {
-      for to in 0..3 {
-        proposed = table.after([Transfer { stock, from, to, tons: 1 }]) else continue
-        if not all_kept_by(terms, proposed) { continue }
-        gains = List.filled_by(3, seat => {
-          worth_with_grudges(proposed, seat, prices[seat], grudges[seat])
-            - worth_with_grudges(table, seat, prices[seat], grudges[seat])
-        })
-
-        expect gains.any(gain => gain < 0.0) or gains.all(gain => gain == 0.0)
-      }
-    }
-  }
-}
-
-fn worth_with_grudges(table: Quotas, seat: Seat, prices: [SignedPrice], grudges: [Bool]) -> F64 {
-  worth(table, seat, prices.map(price => Int(price)))
-    - worth(table, (seat + 1) % 3, grudges.map(has_grudge => 3 * Int(has_grudge)))
 }
 
 test "a deal that passes through a small stock doesn't crawl" {
@@ -518,3 +471,58 @@ test "a gift of a ton grows to any size, and stops at the last ton that can be g
 }
 
 expect give_away(Int.max_value(), Int.max_value(), []).0 == Int.max_value()
+
+// Gifts
+
+test "tons that a fleet can't catch go to one that can" (seed: u64) {
+  capacities = [123, 2000, 300]
+  outcome = negotiate(even_table([900], 3), seed, (table, seat) => {
+    F64(min(table.share(0, seat), capacities[seat]))
+  })
+
+  expect outcome.table.rows() == [[123, 477, 300]]
+}
+
+test "a gift is proposed even if its giver has refused to swap that stock" {
+  opening = one_stock_each([1000, 1000])
+  prices: List<List<Int>> = [[-1, -5], [10, 10]]
+  outcome = negotiate(opening, u64(each(1..=10)), (table, seat) => worth(table, seat, prices[seat]))
+  expect outcome.table.rows() == [[0, 1000], [0, 1000]] and outcome.drafts < 200
+}
+
+type SignedPrice = Int where -5 <= it <= 5
+
+// A delegation may dislike its own tons, and may grudge the next seat its tons of each stock.
+test "the search never ends while a gift of a ton would be adopted" (
+  limits: [SmallLimit; 2],
+  prices: [[SignedPrice; 2]; 3],
+  grudges: [[Bool; 2]; 3],
+  sketches: Sketches,
+  seed: u64,
+) {
+  opening = even_table(limits.map(limit => Tons(limit)), 3)
+  terms = terms_around(opening, sketches)
+  table = negotiate_within(terms, opening, seed, (draft, seat) => {
+    worth_with_grudges(draft, seat, prices[seat], grudges[seat])
+  }).table
+
+  for stock in 0..2 {
+    for from in 0..3 {
+      for to in 0..3 {
+        proposed = table.after([Transfer { stock, from, to, tons: 1 }]) else continue
+        if not all_kept_by(terms, proposed) { continue }
+        gains = List.filled_by(3, seat => {
+          worth_with_grudges(proposed, seat, prices[seat], grudges[seat])
+            - worth_with_grudges(table, seat, prices[seat], grudges[seat])
+        })
+
+        expect gains.any(gain => gain < 0.0) or gains.all(gain => gain == 0.0)
+      }
+    }
+  }
+}
+
+fn worth_with_grudges(table: Quotas, seat: Seat, prices: [SignedPrice], grudges: [Bool]) -> F64 {
+  worth(table, seat, prices.map(price => Int(price)))
+    - worth(table, (seat + 1) % 3, grudges.map(has_grudge => 3 * Int(has_grudge)))
+}
