@@ -1,164 +1,18 @@
-// These tests run the real main on a simulated machine, with the delegations below as its children.
+// These tests run the real main on a simulated machine, with fake programs as its children.
 import exec
 import file_details
-import json
-import tasks
 import unix
 import server/scenarios { CommandResult, read_file, run_command, start_command, write_file }
 import ./model { Move, Round }
-import ./protocol { Question }
-import ./samples { treaty_json }
-
-// Answers each question. North prefers cod, and South prefers ling.
-fn answer_each(respond: fn(Int, Str)) -> u8 {
-  me = Env.get("DELEGATION") else panic("the mediator names each delegation")
-  (cod, ling) = if me == "North" { (3, 1) } else { (1, 3) }
-  io.each_stdin_line(line => {
-    question = json.decode_strict<Question>(line)
-    gain = cod * (question.proposed["cod"]["{me}"] - question.current["cod"]["{me}"])
-      + ling * (question.proposed["ling"]["{me}"] - question.current["ling"]["{me}"])
-    respond(question.draft, if gain > 0 { "better" } else if gain < 0 { "worse" } else { "same" })
-  }) catch _ {
-    return 1
-  }
-
-  0
+import ./scenes/delegates { delegate }
+import ./scenes/stage {
+  best_table, mediate, no_agreement, north_transcript, saved_agreement, transcript, treaty_with,
+  with_programs, write_terms,
 }
 
-fn say(line: Str) {
-  io.write_stdout("{line}\n") catch _ {}
+pub fn on_machine(scene: fn()) {
+  scenarios.run(main, autostart: false, other_programs: delegate, scene)
 }
-
-// Makes the moves that its arguments name, and copies all of its input to the file NAME.sent.
-fn follow_script() -> u8 {
-  me = Env.get("DELEGATION") else panic("the mediator names each delegation")
-  moves = Env.args().map(word => Move.from_name(word) else panic("that's no move"))
-  var draft = 0
-  io.each_stdin_line(line => {
-    io.append_lines("./{me}.sent", line + "\n")
-    draft += 1
-    make_move(moves[draft - 1], draft)
-  }) catch _ {
-    return 1
-  }
-
-  0
-}
-
-fn make_move(move: Move, draft: Int) {
-  match move {
-    :better | :same | :worse => say("{draft} {move.name}")
-    :silent => {}
-    :late => say("{draft - 1} better")
-    :early => say("{draft + 1} better")
-    :logs => io.print_error("{draft} better")
-    :quits => {
-      io.write_stdout("{draft} better") catch _ {}
-      tasks.quit(7)
-    }
-    :withdraws => say("{draft} better\n{draft} worse")
-    :relents => say("{draft} worse\n{draft} better")
-    :chatters => say("hmm\n{draft} same")
-    :rambles => say("{"x".repeat(5000)}\n{draft} better")
-    :floods => {
-      for number in 1..=9 { say(model.flood_line(number)) }
-      say("{draft} better")
-    }
-    :dawdles => {
-      _ = tasks.sleep(4900ms)
-      say("{draft} better")
-    }
-  }
-}
-
-// Stands in for the shell that tries to open a path from a sandbox, where all of /usr is open.
-fn probe_sandbox() -> u8 {
-  request = sandbox.request() else panic("the mediator starts itself only to enter a sandbox")
-  path = request.command[request.command.size - 1]
-  real_path = io.real_path(system.any_path(path)) catch _ { return 0 }
-  if real_path.starts_with("/usr/") { 3 } else { 0 }
-}
-
-fn delegate(program: Str) -> u8 {
-  match program {
-    "scripted" => follow_script()
-    "honest" => answer_each((draft, answer) => say("{draft} {answer}"))
-    "silent" => answer_each((_, _) => {})
-    // Consents to everything, but each time just after the next draft has gone out.
-    "tardy" => answer_each((draft, _) => say("{draft - 1} better"))
-    "slow_start" => answer_each((draft, answer) => {
-      if draft == 1 { _ = tasks.sleep(7s) }
-      say("{draft} {answer}")
-    })
-    "chatty" => answer_each((draft, answer) => {
-      io.print_error("secret plan")
-      say("hmm\n{draft + 1} same\n{draft} {answer}")
-    })
-    "hangs" => answer_each((draft, answer) => {
-      if draft == 2 { _ = tasks.sleep(24h) }
-      say("{draft} {answer}")
-    })
-    "contrary" => answer_each((draft, _) => say("{draft} worse"))
-    "two_faced" => answer_each((draft, _) => say("{draft} better\n{draft} worse"))
-    "agreeable" => answer_each((draft, _) => say("{draft} better"))
-    "deaf" => {
-      _ = tasks.sleep(24h)
-      0
-    }
-    "skims" => {
-      _ = io.read_stdin() catch _ { return 1 }
-      0
-    }
-    "quitter" => answer_each((draft, answer) => {
-      if draft == 2 { tasks.quit(7) }
-      say("{draft} {answer}")
-    })
-    "crasher" => answer_each((_, _) => {
-      for row in 1..=400 { io.print_error("loading survey row {row}") }
-      io.print_error("no price for cod")
-      tasks.quit(7)
-    })
-    "/proc/self/exe" => probe_sandbox()
-    else => panic("there's no such program")
-  }
-}
-
-fn treaty_with(north: Str, south: Str, terms: Str? = none) -> Text {
-  treaty_json(
-    `{"name":"cod","limit":2000},{"name":"ling","limit":2000}`,
-    `{"name":"North","command":["` + north + `"]},{"name":"South","command":["` + south + `"]}`,
-    terms,
-  )
-}
-
-fn with_programs(north: Str, south: Str, scene: fn()) {
-  scenarios.run(main, autostart: false, other_programs: delegate, () => {
-    write_file("treaty.json", treaty_with(north, south))
-    scene()
-  })
-}
-
-fn mediate(options: Str = "", out: Str = "out") -> CommandResult {
-  run_command("treaty.json {out} {options}")
-}
-
-const best_table = """
-  Tons     cod   ling
-  North  2,000      0
-  South      0  2,000
-  Limit  2,000  2,000
-
-  """
-
-const no_agreement = """
-  No draft was adopted. The opening table stands, and nobody voted on it.
-
-  Tons     cod   ling
-  North  1,000  1,000
-  South  1,000  1,000
-  Limit  2,000  2,000
-
-  """
 
 test "the talks end with the last draft that everybody accepted" with scenarios {
   with_programs("honest", "honest", () => {
@@ -235,38 +89,6 @@ test "a treaty isn't sandboxed in a folder that every program could read" with s
     expect not io.exists("out")
   })
 }
-
-fn transcript(name: Str, out: Str = "out") -> Text {
-  read_file("{out}/transcripts/{name}.txt") else panic("{name} has no transcript")
-}
-
-fn saved_agreement(out: Str = "out") -> Text {
-  saved = read_file("{out}/agreement.json") else panic("no agreement was saved")
-  saved.words().list().join("")
-}
-
-const north_transcript = """
-  Transcript for North
-
-  The opening table
-
-  Tons     cod   ling
-  North  1,000  1,000
-  South  1,000  1,000
-  Limit  2,000  2,000
-
-  Draft 1
-    South gives North 1,000 t of cod.
-    North gives South 1,000 t of ling.
-    You said better. Adopted.
-
-  The talks ended.
-    Your program exited with code 0.
-
-  The agreement is draft 1, the last that everybody accepted.
-
-  {best_table}
-  """
 
 test "the agreement is saved, with a transcript for each delegation" with scenarios {
   with_programs("honest", "chatty", () => {
@@ -588,7 +410,7 @@ test "however many signals come, and whenever, the outcome is saved and printed"
 fn check_against_model(rounds: [Round], patience: Int, seed: u64 = 1) {
   (has_terms, has_earlier) = (each(false, true), each(false, true))
   expected = model.predict(rounds, patience, seed, has_terms, has_earlier)
-  scenarios.run(main, autostart: false, other_programs: delegate, () => {
+  on_machine(() => {
     write_file("treaty.json", model.treaty_for(rounds, has_terms))
     write_file("last.json", model.earlier_agreement)
     from = if has_earlier { "--from last.json" } else { "" }
@@ -649,10 +471,6 @@ test "whole talks go as the model says" (plans: Plans, patience: Patience, seed:
   })
 
   check_against_model(rounds, patience, seed)
-}
-
-fn write_terms(terms: Str, north: Str = "honest", south: Str = "honest") {
-  write_file("treaty.json", treaty_with(north, south, terms))
 }
 
 test "nothing is started, printed or saved if a term is wrong or broken" with scenarios {
