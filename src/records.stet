@@ -33,6 +33,8 @@ pub fn Records.reserve(path: Path) -> Records {
 
   io.make_private_folders("{path}/transcripts")
   transcripts = file_details.resolve_inside_text(path, "transcripts", :follow)
+
+  // A refusal costs nothing yet, so anything in transcripts/ is taken for an earlier record.
   if folder.exists(agreement_name) or not folder.list_names(transcripts).is_empty() {
     fail CannotUse { reason: "{path.display()} already has the records of earlier talks" }
   }
@@ -75,7 +77,8 @@ pub fn Records.save(self, treaty: Treaty, outcome: Outcome) {
     io.Folder.save_new.calls.size == treaty.delegations.size + 1 and io.Folder.save_new never failed
   }
 
-  // The lock keeps out other mediators, but not somebody who copies their records in.
+  // The lock keeps out other mediators, but not somebody who copies their records in. A refusal now
+  // loses the records, so unlike `reserve` this minds only a file that could pass for a transcript.
   if @folder.exists(agreement_name) { fail @folder.error(agreement_name, :exists) }
   if @folder.list_names(@transcripts).first_where(name => name.ends_with(".txt")) is some(name) {
     fail @folder.error("{@transcripts}/{name}", :exists)

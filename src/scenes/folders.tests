@@ -126,6 +126,21 @@ test "a folder with only a part of earlier records is refused too" with scenario
   })
 }
 
+test "a stray file in transcripts/ keeps talks from beginning, but not from being saved"
+    with scenarios {
+  with_programs("honest", "slow_start", () => {
+    write_file("used/transcripts/.DS_Store", "stray")
+    expect mediate(out: "used").stderr
+      == "mediator: used already has the records of earlier talks\n"
+
+    process = start_command("treaty.json out")
+    expect process.wait_for_exit(1s) is none
+    write_file("out/transcripts/.DS_Store", "stray")
+    expect process.wait_for_exit(1m) == 0
+    expect io.list_names("out/transcripts") == [".DS_Store", "North.txt", "South.txt"]
+  })
+}
+
 test "the talks don't begin if a link would keep the transcripts from being saved" with scenarios {
   with_programs("honest", "honest", () => {
     io.make_folders("out")
