@@ -3,14 +3,14 @@
 import json
 import os
 import re
-import subprocess
-from pathlib import Path
 
-example = Path(__file__).resolve().parent.parent / "example"
-subprocess.run([os.environ["PROGRAM"], example / "treaty.json", "out"], check=True, timeout=50)
+from harness import EXAMPLE, mediate
 
-stocks = json.loads((example / "treaty.json").read_text())["stocks"]
-agreement = json.loads(Path("out/agreement.json").read_text())
+run = mediate(EXAMPLE / "treaty.json", out="out")
+assert run.code == 0, run
+
+stocks = json.loads((EXAMPLE / "treaty.json").read_text())["stocks"]
+agreement = run.agreement()
 names = ["Norway", "Iceland", "Faroes"]
 opening = {
     stock["name"]: stock.get("opening") or {name: stock["limit"] // 3 for name in names}
@@ -19,7 +19,7 @@ opening = {
 
 
 def score(name, table):
-    priorities = json.loads((example / f"{name.lower()}.json").read_text())
+    priorities = json.loads((EXAMPLE / f"{name.lower()}.json").read_text())
     return sum(want["value"] * min(table[stock][name], want["most"])
                for stock, want in priorities.items())
 
@@ -35,7 +35,7 @@ for name in names:
 # Laid side by side, the transcripts show that the spec's rule decided every draft, and that the
 # adopted ones lead from the opening table to the agreement.
 table, last_adopted = opening, None
-sections = [Path(f"out/transcripts/{name}.txt").read_text().split("\nDraft ")[1:] for name in names]
+sections = [run.transcript(name).split("\nDraft ")[1:] for name in names]
 for number, copies in enumerate(zip(*sections, strict=True), start=1):
     answers = [re.search(r"You said (\w+)", section)[1] for section in copies]
     is_carried = "worse" not in answers and "better" in answers

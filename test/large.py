@@ -7,6 +7,8 @@ import subprocess
 import time
 from pathlib import Path
 
+from harness import PROGRAM
+
 REFUSER = """
 import sys
 for draft, _ in enumerate(sys.stdin.buffer, start=1):
@@ -14,7 +16,7 @@ for draft, _ in enumerate(sys.stdin.buffer, start=1):
 """
 
 
-def mediate(delegations, stocks, limit, drafts, terms=()):
+def count_drafts(delegations, stocks, limit, drafts, terms=()):
     Path("treaty.json").write_text(json.dumps({
         "stocks": [{"name": f"stock {n}", "limit": limit} for n in range(stocks)],
         "delegations": [{"name": f"seat {n}", "command": ["/usr/bin/python3", "-c", REFUSER]}
@@ -23,7 +25,7 @@ def mediate(delegations, stocks, limit, drafts, terms=()):
     }))
     out = f"out-{delegations}-{stocks}-{len(terms)}"
     subprocess.run(
-        [os.environ["PROGRAM"], "treaty.json", out, "--max-drafts", str(drafts), "--timeout", "30s"],
+        [PROGRAM, "treaty.json", out, "--max-drafts", str(drafts), "--timeout", "30s"],
         check=True, stdout=subprocess.DEVNULL)
     assert len(os.listdir(f"{out}/transcripts")) == delegations
     return Path(f"{out}/transcripts/seat 0.txt").read_text().count("\nDraft ")
@@ -34,20 +36,20 @@ def pin(seat, stocks):
             "at_least": "5%", "at_most": "5%"}
 
 
-mediate(delegations=20, stocks=20, limit=100_000, drafts=10_000)
+count_drafts(delegations=20, stocks=20, limit=100_000, drafts=10_000)
 
 # Only the first seat holds anything, so the search runs through every stage with few drafts.
-mediate(delegations=2, stocks=300, limit=1, drafts=10_000)
-mediate(delegations=3, stocks=200, limit=1, drafts=10_000)
+count_drafts(delegations=2, stocks=300, limit=1, drafts=10_000)
+count_drafts(delegations=3, stocks=200, limit=1, drafts=10_000)
 
 # With every total pinned, each swap has to go ton for ton.
 totals = [pin(seat, range(20)) for seat in range(20)]
-assert mediate(delegations=20, stocks=20, limit=100_000, drafts=2_000, terms=totals) == 2_000
+assert count_drafts(delegations=20, stocks=20, limit=100_000, drafts=2_000, terms=totals) == 2_000
 
 # With every share pinned, no answer ever rules out a ring, and there are millions of them.
 shares = [pin(seat, [stock]) for seat in range(20) for stock in range(20)]
 started = time.monotonic()
-assert mediate(delegations=20, stocks=20, limit=100_000, drafts=10_000, terms=shares) == 0
+assert count_drafts(delegations=20, stocks=20, limit=100_000, drafts=10_000, terms=shares) == 0
 assert time.monotonic() - started < 30
 
 peak_kilobytes = resource.getrusage(resource.RUSAGE_CHILDREN).ru_maxrss

@@ -1,0 +1,94 @@
+"""What the scripts in this folder share. It has no #! line, so it isn't run as one of them."""
+import json
+import os
+import subprocess
+import tempfile
+from dataclasses import dataclass
+from pathlib import Path
+
+PROGRAM = os.environ["PROGRAM"]
+EXAMPLE = Path(__file__).resolve().parent.parent / "example"
+
+FIRST_DRAFT = "The agreement is draft 1, the last that everybody accepted.\n"
+NO_DRAFT = "No draft was adopted. The opening table stands, and nobody voted on it.\n"
+
+# A delegation's program. Each argument is a stock and what a ton of it is worth, as in cod=3.
+WANT = """
+import json, os, sys
+me = os.environ["DELEGATION"]
+worth = dict(word.split("=") for word in sys.argv[1:])
+for line in sys.stdin:
+    q = json.loads(line)
+    gain = sum(int(w) * (q["proposed"][s][me] - q["current"][s][me]) for s, w in worth.items())
+    print(q["draft"], "better" if gain > 0 else "worse" if gain < 0 else "same", flush=True)
+"""
+
+
+def case(function):
+    """Runs the function at once, in an empty folder of its own."""
+    start = Path.cwd()
+    os.chdir(tempfile.mkdtemp(dir="."))
+    function()
+    os.chdir(start)
+
+
+def stock(name, limit, **opening):
+    return {"name": name, "limit": limit, **({"opening": opening} if opening else {})}
+
+
+def term(delegations, stocks=None, **bounds):
+    """The names in each list are separated by spaces."""
+    return {"delegations": delegations.split(), **bounds,
+            **({"stocks": stocks.split()} if stocks else {})}
+
+
+def write_treaty(stocks, terms=(), **wants):
+    """Seats WANT for each delegation, as in Norway="cod=3 herring=1", and returns the file's path.
+
+    It isn't in the current folder, which is where --from has to look.
+    """
+    delegations = [{"name": name, "command": ["/usr/bin/python3", "-c", WANT, *worth.split()]}
+                   for name, worth in wants.items()]
+    path = Path("talks/treaty.json")
+    path.parent.mkdir(exist_ok=True)
+    path.write_text(json.dumps({"stocks": stocks, "delegations": delegations, "terms": terms}))
+    return path
+
+
+@dataclass
+class Run:
+    """How the mediator ended, and the folder for its records."""
+    code: int
+    printed: str
+    errors: str
+    out: Path
+
+    def agreement(self):
+        return json.loads((self.out / "agreement.json").read_text())
+
+    def transcript(self, name):
+        return (self.out / f"transcripts/{name}.txt").read_text()
+
+    def transcripts(self):
+        return [path.read_text() for path in self.out.glob("transcripts/*.txt")]
+
+
+def mediate(treaty, *options, out=None, launcher=(), **settings):
+    """Runs the mediator to its end. `launcher` goes before its command, and `settings` are for
+    subprocess.run. Without `out`, the records go in a folder that doesn't exist yet."""
+    out = Path(out or Path(tempfile.mkdtemp(dir=".")) / "out")
+    result = subprocess.run([*launcher, PROGRAM, treaty, out, *options],
+                            capture_output=True, text=True, timeout=50, **settings)
+    return Run(result.returncode, result.stdout, result.stderr, out)
+
+
+def check_result(run, printed):
+    """The talks ended well with this result, and so does every transcript."""
+    assert (run.code, run.printed) == (0, printed), run
+    assert run.transcripts() and all(text.endswith(printed) for text in run.transcripts()), run
+
+
+def check_refusal(run, *words):
+    """The talks didn't begin, nothing was made, and the error has each of these words."""
+    assert (run.code, run.printed, run.out.exists()) == (2, "", False), run
+    assert all(word in run.errors for word in words), run
