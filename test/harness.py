@@ -1,13 +1,20 @@
 """What the scripts in this folder share. It has no #! line, so it isn't run as one of them."""
+import ctypes
 import json
 import os
 import subprocess
+import sys
 import tempfile
 from dataclasses import dataclass
 from pathlib import Path
 
 PROGRAM = os.environ["PROGRAM"]
 EXAMPLE = Path(__file__).resolve().parent.parent / "example"
+
+# The programs run in its folder, which isn't the current one, where --from has to look.
+TREATY = "talks/treaty.json"
+
+LANDLOCK_CALLS = [444, 445, 446]  # These create a ruleset, add a rule and enforce it.
 
 FIRST_DRAFT = "The agreement is draft 1, the last that everybody accepted.\n"
 NO_DRAFT = "No draft was adopted. The opening table stands, and nobody voted on it.\n"
@@ -32,6 +39,19 @@ def case(function):
     os.chdir(start)
 
 
+def skip_without_landlock():
+    """Ends the script unless the kernel has a version of Landlock, which the sandbox needs."""
+    if ctypes.CDLL(None).syscall(LANDLOCK_CALLS[0], None, 0, 1) < 1:
+        Path(os.environ["SKIP_FILE"]).write_text("this kernel has no Landlock")
+        sys.exit(0)
+
+
+def put(path, contents, mode=0o755):
+    Path(path).parent.mkdir(parents=True, exist_ok=True)
+    Path(path).write_bytes(os.fsencode(contents))
+    Path(path).chmod(mode)
+
+
 def stock(name, limit, **opening):
     return {"name": name, "limit": limit, **({"opening": opening} if opening else {})}
 
@@ -43,16 +63,11 @@ def term(delegations, stocks=None, **bounds):
 
 
 def write_treaty(stocks, terms=(), **wants):
-    """Seats WANT for each delegation, as in Norway="cod=3 herring=1", and returns the file's path.
-
-    It isn't in the current folder, which is where --from has to look.
-    """
+    """Seats WANT for each delegation, as in Norway="cod=3 herring=1", and returns the file's path."""
     delegations = [{"name": name, "command": ["/usr/bin/python3", "-c", WANT, *worth.split()]}
                    for name, worth in wants.items()]
-    path = Path("talks/treaty.json")
-    path.parent.mkdir(exist_ok=True)
-    path.write_text(json.dumps({"stocks": stocks, "delegations": delegations, "terms": terms}))
-    return path
+    put(TREATY, json.dumps({"stocks": stocks, "delegations": delegations, "terms": terms}), 0o644)
+    return TREATY
 
 
 @dataclass
@@ -80,6 +95,19 @@ def mediate(treaty, *options, out=None, launcher=(), **settings):
     result = subprocess.run([*launcher, PROGRAM, treaty, out, *options],
                             capture_output=True, text=True, timeout=50, **settings)
     return Run(result.returncode, result.stdout, result.stderr, out)
+
+
+def hold_one_vote(command, files=(), *, sandbox=True, **settings):
+    """Norway runs this command, and is offered a ton that Iceland doesn't mind giving."""
+    put(TREATY, json.dumps({
+        "stocks": [stock("cod", 1, Iceland=1)],
+        "delegations": [
+            {"name": "Iceland", "command": ["/bin/sh", "-c", "read -r _; echo 1 same; read -r _"]},
+            {"name": "Norway", "command": command, "files": files},
+        ],
+    }), 0o644)
+    return mediate(TREATY, "--max-drafts", "1", "--timeout", "20s", *["--sandbox"] * sandbox,
+                   **settings)
 
 
 def check_result(run, printed):

@@ -104,7 +104,7 @@ def a_stranger_a_missing_file_and_a_file_of_another_kind_are_refused():
     treaty = write_treaty([stock("cod", 900)], Norway="", Iceland="")
     write_agreement(3, cod={"Norway": 500, "Iceland": 300, "Greenland": 100})
     check_refusal(mediate(treaty, "--from", "last.json"), "last.json", "Greenland")
-    for file in "nowhere.json", str(treaty):
+    for file in "nowhere.json", treaty:
         check_refusal(mediate(treaty, "--from", file), file)
 
 
