@@ -30,6 +30,11 @@ for line in sys.stdin:
     print(q["draft"], "better" if gain > 0 else "worse" if gain < 0 else "same", flush=True)
 """
 
+AGREEABLE = """#!/bin/sh
+draft=0
+while read -r _; do draft=$((draft + 1)); echo "$draft better"; done
+"""
+
 
 def case(function):
     """Runs the function at once, in an empty folder of its own."""
@@ -67,6 +72,17 @@ def write_treaty(stocks, terms=(), **wants):
     delegations = [{"name": name, "command": ["/usr/bin/python3", "-c", WANT, *worth.split()]}
                    for name, worth in wants.items()]
     put(TREATY, json.dumps({"stocks": stocks, "delegations": delegations, "terms": terms}), 0o644)
+    return TREATY
+
+
+def write_script_treaty(script):
+    """Seats AGREEABLE as A and this shell script as B, and returns the file's path."""
+    put("talks/agreeable", AGREEABLE)
+    put(TREATY, json.dumps({
+        "stocks": [stock("cod", 10)],
+        "delegations": [{"name": "A", "command": ["./agreeable"]},
+                        {"name": "B", "command": ["sh", "-c", script]}],
+    }), 0o644)
     return TREATY
 
 

@@ -106,67 +106,3 @@ END
 mediate 2
 expect_text errors "can't start ./nobody for B"
 eventually '! readlink /proc/[0-9]*/cwd 2> /dev/null | grep -qxF "$(pwd -P)/talks"'
-
-# If the agreement can't be printed, it's still saved.
-seat 'exec ./agreeable'
-code=0
-timeout 30 "$PROGRAM" talks/treaty.json out --max-drafts 1 > /dev/full 2> errors || code=$?
-[ "$code" = 3 ] || fail "expected exit code 3 for lost output, but got $code"
-expect_text out/agreement.json '"draft": 1,'
-
-# The records go in the folder that was reserved or nowhere, whatever has taken its name since.
-replace_out='mkdir -p ../out/transcripts; echo other > ../out/agreement.json; exec ./agreeable'
-seat "rm -r ../out; $replace_out"
-mediate 3 --max-drafts 1
-expect_text printed 'The agreement is draft 1,'
-expect_text errors "can't save the records"
-[ "$(cat out/agreement.json; ls out/transcripts)" = other ] || fail 'other records were changed'
-
-seat "mv ../out ../moved; $replace_out"
-mediate 0 --max-drafts 1
-expect_text moved/agreement.json '"draft": 1,'
-[ "$(cat out/agreement.json; ls out/transcripts)" = other ] || fail 'other records were changed'
-
-# Starts the mediator with a program that accepts one draft, and then hangs. Any further arguments
-# are options for env.
-start_and_hang() {
-  seat "read -r _; echo 1 better; read -r _; echo \$\$ > pid; exec $1"
-  shift
-  env "$@" "$PROGRAM" talks/treaty.json out --timeout 1h > printed 2> errors &
-  mediator=$!
-  eventually '[ -s talks/pid ]'
-}
-
-# SIGTERM gets through, even in a flood, and the records are saved.
-for hang in 'sleep 60' 'timeout 60 yes'; do
-  start_and_hang "$hang"
-  kill -TERM "$mediator"
-  code=0
-  wait "$mediator" 2> /dev/null || code=$?
-  [ "$code" = 143 ] || fail "expected to end by SIGTERM, but got $code"
-  expect_text out/agreement.json '"draft": 1,'
-  has_ended || fail 'a program outlived the mediator'
-done
-
-# So does Ctrl-C, and pressing it again loses nothing.
-start_and_hang 'timeout 60 yes' --default-signal=INT
-kill -INT "$mediator"
-sleep 0.4
-kill -INT "$mediator" 2> /dev/null || true
-code=0
-wait "$mediator" || code=$?
-[ "$code" = 130 ] || fail "expected to end by SIGINT, but got $code"
-expect_text out/agreement.json '"draft": 1,'
-
-# A script's background job, such as this one, ignores Ctrl-C.
-start_and_hang 'cat'
-kill -INT "$mediator"
-sleep 0.5
-! has_ended || fail 'an ignored Ctrl-C ended the talks'
-kill -TERM "$mediator"
-wait "$mediator" 2> /dev/null || true
-
-# Nothing can be saved after SIGKILL, but no program is left running.
-start_and_hang 'sleep 60'
-kill -KILL "$mediator"
-eventually has_ended
